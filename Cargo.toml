@@ -1,0 +1,11 @@
+[package]
+name = "old_router"
+edition = "2024"
+
+# This lets cargo and your editor find the glue. stet builds each module's file, whichever is named here.
+[lib]
+path = "src/old_router.rs"
+
+[workspace]
+
+[dependencies]

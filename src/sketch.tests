@@ -1,0 +1,12 @@
+// Short ways to write a drawing in a test. Coordinates are in micrometres.
+import ./geometry { Point }
+import ./outline { Circle, Outline }
+
+pub fn point(x: Int, y: Int) -> Point { Point { x, y } }
+pub fn points(pairs: [(Int, Int)]) -> List<Point> { pairs.map(((x, y)) => point(x, y)) }
+pub fn lines(corners: [(Int, Int)]) -> Outline { :lines(points(corners)) }
+pub fn curves(pairs: [(Int, Int)]) -> Outline { :curves(points(pairs)) }
+
+pub fn circle(x: Int, y: Int, radius: Int) -> Outline {
+  :circle(Circle { center: point(x, y), radius })
+}

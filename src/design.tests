@@ -1,0 +1,52 @@
+import ./sketch { circle, curves, lines }
+
+test "each kind of outline is read, with the number of its line" {
+  text = """
+    # A comment, and then a blank line.
+
+    line 0,0 1.5,-2  # Another comment.
+    polygon 0,0 1,0 0,1
+    circle 5,6 0.25
+    curve 0,0 1,1 2,1 3,0
+    """
+
+  expect parse(text) == [
+    Drawn { line: 3, outline: lines([(0, 0), (1500, -2000)]) },
+    Drawn { line: 4, outline: lines([(0, 0), (1000, 0), (0, 1000), (0, 0)]) },
+    Drawn { line: 5, outline: circle(5000, 6000, 250) },
+    Drawn { line: 6, outline: curves([(0, 0), (1000, 1000), (2000, 1000), (3000, 0)]) },
+  ]
+}
+
+expect parse("").is_empty()
+expect parse("\u{feff}line\t0,0 1,0\r\n")[0].outline == lines([(0, 0), (1000, 0)])
+
+expect parse("line 0.00049,0.00051 -10000,1e4")[0].outline
+  == lines([(0, 1), (-10_000_000, 10_000_000)])
+
+test "a mistake is reported with its line" {
+  (text, mistake) = each(
+    ("square 0,0", Mistake.unknown_kind),
+    ("line 0,0 1", Mistake.not_a_point),
+    ("line 0,0 1,2,3", Mistake.not_a_point),
+    ("line 0,0 nan,0", Mistake.not_a_point),
+    ("line 0,0 10000.001,0", Mistake.too_far),
+    ("line 0,0 0,-1e300", Mistake.too_far),
+    ("circle 9999,0 2", Mistake.too_far),
+    ("line 0,0", Mistake.short_line),
+    ("polygon 0,0 1,1", Mistake.short_polygon),
+    ("circle 0,0", Mistake.incomplete_circle),
+    ("circle 0,0 0", Mistake.incomplete_circle),
+    ("circle 0,0 wide", Mistake.incomplete_circle),
+    ("curve 0,0 1,1 2,2 3,3 4,4", Mistake.incomplete_curve),
+  )
+
+  expect parse("line 0,0 1,1\n{text}") fails BadLine { line: 2, mistake }
+}
+
+test "a damaged design is read or refused, with no panic" (position: u16, new_byte: u8?) {
+  var bytes = copy "line 0,0 1.5,2\npolygon 0,0 1,0 0,1\ncircle 5,6 7\ncurve 0,0 1,1 2,1 3,0".bytes
+  index = Int(position) % bytes.size
+  if new_byte is some(byte) { bytes[index] = byte } else { bytes.truncate(index) }
+  _ = parse(bytes.utf8_lossy()) catch _ {}
+}

@@ -1,4 +1,5 @@
 // Points on the fabric. Every coordinate and length is in micrometres, and y runs down the page.
+import vectors { Vec2, vec2 }
 
 // Ten metres each way is far beyond any hoop, and keeps a product of two differences inside an Int.
 pub const max_coordinate = 10_000_000
@@ -11,5 +12,7 @@ pub fn Point.distance_squared(self, other: Point) -> Int {
 }
 
 pub fn Point.distance(self, other: Point) -> F64 { F64(@distance_squared(other)).sqrt() }
+
+pub fn Point.vector(self) -> Vec2<F64> { vec2(F64(@x), F64(@y)) }
 
 expect Point { x: 1, y: -2 }.distance(Point { x: 4, y: 2 }) == 5.0

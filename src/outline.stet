@@ -1,4 +1,6 @@
 // The lines that an embroiderer draws.
+import math { tau }
+import vectors { Vec2, vec2 }
 import ./geometry { Point, max_coordinate }
 
 pub type Outline = lines(Corners) | circle(Circle) | curves(CurvePoints)
@@ -13,4 +15,32 @@ pub data Circle { center: Point, radius: Radius } where fits(center, radius)
 
 pub fn fits(center: Point, radius: Radius) -> Bool {
   max(center.x.abs(), center.y.abs()) + radius <= max_coordinate
+}
+
+// How many straight lines, curves or circles the outline is made of.
+pub fn Outline.part_count(self) -> Size {
+  match self {
+    :lines(corners) => corners.size - 1
+    :circle(_) => 1
+    :curves(points) => points.size / 3
+  }
+}
+
+// Where the pen is in one of those parts, which it draws as `t` goes from 0 to 1. The sampler is
+// checked against this, so it shares no code with it.
+pub fn Outline.at(self, part: Size, t: F64) -> Vec2<F64> {
+  require part < @part_count()
+
+  rest = 1.0 - t
+  match self {
+    :lines(corners) => corners[part].vector().scale(rest) + corners[part + 1].vector().scale(t)
+    :circle(circle) => {
+      direction = vec2((t * tau).cos(), (t * tau).sin())
+      circle.center.vector() + direction.scale(F64(circle.radius))
+    }
+    :curves(points) => points[3 * part].vector().scale(rest * rest * rest)
+      + points[3 * part + 1].vector().scale(3.0 * rest * rest * t)
+      + points[3 * part + 2].vector().scale(3.0 * rest * t * t)
+      + points[3 * part + 3].vector().scale(t * t * t)
+  }
 }

@@ -1,6 +1,7 @@
 // Short ways to write a drawing in a test. Coordinates are in micrometres.
 import ./geometry { Point }
 import ./outline { Circle, Outline }
+import ./segment { Segment }
 
 pub fn point(x: Int, y: Int) -> Point { Point { x, y } }
 pub fn points(pairs: [(Int, Int)]) -> List<Point> { pairs.map(((x, y)) => point(x, y)) }
@@ -9,4 +10,8 @@ pub fn curves(pairs: [(Int, Int)]) -> Outline { :curves(points(pairs)) }
 
 pub fn circle(x: Int, y: Int, radius: Int) -> Outline {
   :circle(Circle { center: point(x, y), radius })
+}
+
+pub fn segment(from: (Int, Int), to: (Int, Int), outline: Size = 0) -> Segment {
+  Segment { from: point(from.0, from.1), to: point(to.0, to.1), outline }
 }

@@ -1,0 +1,41 @@
+import ./ruler
+import ./sketch { point, segment }
+
+// Where a segment touches the one from 0,0 to 2000,0.
+fn touches(from: (Int, Int), to: (Int, Int)) -> List<(Point, Point)> {
+  find([segment((0, 0), (2000, 0)), segment(from, to, outline: 1)])
+    .map(contact => (contact.first.point, contact.second.point))
+}
+
+expect touches((500, -900), (700, 900)) == [(point(600, 0), point(600, 0))]
+expect touches((700, 0), (700, 900)) == [(point(700, 0), point(700, 0))]
+expect touches((1500, 0), (3000, 0)) == [(point(2000, 0), point(2000, 0))]
+expect touches((700, 300), (700, 900)) == [(point(700, 0), point(700, 300))]
+expect touches((700, 301), (700, 900)).is_empty()
+expect touches((2180, 240), (3000, 900)) == [(point(2000, 0), point(2180, 240))]
+expect touches((2181, 240), (3000, 900)).is_empty()
+expect find([segment((0, 0), (900, 0)), segment((900, 0), (900, 900))]).is_empty()
+
+type Near = Int where -2500 <= it <= 2500
+
+test "the grid finds just the pairs that a ruler says touch" (ends: [(Near, Near, Near, Near)]) {
+  var segments = List<Segment>()
+  for index, (a, b, c, d) in ends {
+    if (a, b) != (c, d) { segments.push(segment((a, b), (c, d), outline: index)) }
+  }
+
+  found = find(segments)
+  for second, b in segments {
+    for first, a in segments[..second] {
+      gap = ruler.gap((a.from, a.to), (b.from, b.to))
+      here = found.filter(it => it.first.segment == first and it.second.segment == second)
+
+      // Rounding a point to a micrometre may settle a gap that's within one of the tolerance.
+      expect here.size <= 1 and (gap > 299.0 or here.size == 1) and (gap < 301.0 or here.size == 0)
+      for contact in here {
+        expect a.holds(contact.first.point) and b.holds(contact.second.point)
+        expect (ruler.distance(contact.first.point, contact.second.point) - gap).abs() <= 1.5
+      }
+    }
+  }
+}

@@ -1,0 +1,78 @@
+import ./contacts
+import ./outline { Outline }
+import ./ruler
+import ./sampling
+import ./sketch { circle, lines }
+
+fn graph_of(outlines: [Outline]) -> StitchGraph {
+  segments = sampling.sample(outlines, 2500)
+  StitchGraph(segments, contacts.find(segments))
+}
+
+fn length_of(edge: Edge, joined: StitchGraph) -> F64 {
+  ruler.distance(joined.points[edge.from], joined.points[edge.to])
+}
+
+// The length of drawn line that's sewn twice, to the nearest millimetre.
+fn retraced(outlines: [Outline]) -> F64 {
+  joined = graph_of(outlines)
+  var total = 0.0
+  for index, passes in count_passes(joined) {
+    if passes == 2 { total += length_of(joined.edges[index], joined) }
+  }
+
+  (total / 1000.0).round()
+}
+
+fn across(y: Int, left: Int, right: Int) -> Outline {
+  lines([(left * 1000, y * 1000), (right * 1000, y * 1000)])
+}
+
+fn down(x: Int, top: Int, bottom: Int) -> Outline {
+  lines([(x * 1000, top * 1000), (x * 1000, bottom * 1000)])
+}
+
+expect retraced([circle(0, 0, 9000), circle(9000, 0, 9000)]) == 0.0
+expect retraced([across(0, 0, 30), down(4, 0, 20)]) == 4.0    // a T's shortest arm
+expect retraced([across(0, -3, 30), down(0, -5, 20)]) == 8.0  // a cross's two shortest arms
+
+// A window with four panes needs just one corner sewn again.
+expect retraced([0, 10, 20].flat_map(at => [across(at, 0, 20), down(at, 0, 20)])) == 20.0
+
+test "a link that isn't needed is still used if it saves retracing" {
+  // The rungs stop short of both sides of the frame.
+  frame = lines([(0, 0), (20_000, 0), (20_000, 20_000), (0, 20_000), (0, 0)])
+  rungs = [5000, 10_000, 15_000].map(y => lines([(200, y), (19_800, y)]))
+  expect retraced([frame] + rungs) == 10.0
+}
+
+type Reach = Int where 1 <= it <= 40
+
+test "a shape with no loops retraces all but its longest path" (teeth: [Reach; 7]) {
+  var comb: List<Outline> = [across(0, 0, 30)], longest = 0
+  for index, tooth in teeth {
+    comb.push(down(index * 5, 0, tooth))
+    for earlier in 0..index {
+      longest = max(longest, teeth[earlier] + (index - earlier) * 5 + tooth)
+    }
+  }
+
+  expect retraced(comb) == F64(30 + teeth.sum() - longest)
+}
+
+type Place = Int where 0 <= it <= 9
+
+test "no edge is sewn three times, and a shape is left with at most two odd nodes" (
+  ends: [(Place, Place, Place, Place)],
+) {
+  joined = graph_of(ends.map(((a, b, c, d)) => lines([(a * 700, b * 700), (c * 700 + 1, d * 700)])))
+  var degrees = List.filled(joined.points.size, 0)
+  for index, passes in count_passes(joined) {
+    edge = joined.edges[index]
+    expect if edge.is_needed { 1 <= passes <= 2 } else { 0 <= passes <= 1 }
+    degrees[edge.from] += passes
+    degrees[edge.to] += passes
+  }
+
+  for shape in joined.shapes { expect shape.count(node => degrees[node] % 2 == 1) <= 2 }
+}

@@ -1,9 +1,9 @@
 import ./ruler
-import ./sketch { point, segment }
+import ./sketch { point, stitch }
 
 // Where a segment touches the one from 0,0 to 2000,0.
 fn touches(from: (Int, Int), to: (Int, Int)) -> List<(Point, Point)> {
-  find([segment((0, 0), (2000, 0)), segment(from, to, outline: 1)])
+  find([stitch((0, 0), (2000, 0)), stitch(from, to, outline: 1)])
     .map(contact => (contact.first.point, contact.second.point))
 }
 
@@ -14,14 +14,14 @@ expect touches((700, 300), (700, 900)) == [(point(700, 0), point(700, 300))]
 expect touches((700, 301), (700, 900)).is_empty()
 expect touches((2180, 240), (3000, 900)) == [(point(2000, 0), point(2180, 240))]
 expect touches((2181, 240), (3000, 900)).is_empty()
-expect find([segment((0, 0), (900, 0)), segment((900, 0), (900, 900))]).is_empty()
+expect find([stitch((0, 0), (900, 0)), stitch((900, 0), (900, 900))]).is_empty()
 
 type Near = Int where -2500 <= it <= 2500
 
 test "the grid finds just the pairs that a ruler says touch" (ends: [(Near, Near, Near, Near)]) {
   var segments = List<Segment>()
   for index, (a, b, c, d) in ends {
-    if (a, b) != (c, d) { segments.push(segment((a, b), (c, d), outline: index)) }
+    if (a, b) != (c, d) { segments.push(stitch((a, b), (c, d), outline: index)) }
   }
 
   found = find(segments)

@@ -12,6 +12,6 @@ pub fn circle(x: Int, y: Int, radius: Int) -> Outline {
   :circle(Circle { center: point(x, y), radius })
 }
 
-pub fn segment(from: (Int, Int), to: (Int, Int), outline: Size = 0) -> Segment {
+pub fn stitch(from: (Int, Int), to: (Int, Int), outline: Size = 0) -> Segment {
   Segment { from: point(from.0, from.1), to: point(to.0, to.1), outline }
 }

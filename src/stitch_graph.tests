@@ -1,12 +1,12 @@
-import ./sketch { points, segment }
+import ./sketch { points, stitch }
 
 fn graph_of(segments: [Segment]) -> StitchGraph { StitchGraph(segments, contacts.find(segments)) }
 
 test "a segment is split in order where others cross it or end on it" {
   joined = graph_of([
-    segment((0, 0), (2000, 0)),
-    segment((1500, -500), (1500, 500), outline: 1),
-    segment((500, 0), (500, 500), outline: 2),
+    stitch((0, 0), (2000, 0)),
+    stitch((1500, -500), (1500, 500), outline: 1),
+    stitch((500, 0), (500, 500), outline: 2),
   ])
 
   expect joined.points
@@ -18,9 +18,9 @@ test "a segment is split in order where others cross it or end on it" {
 
 test "only the narrower of two links between the same lines is needed" {
   joined = graph_of([
-    segment((0, 0), (2000, 0)),
-    segment((500, 200), (1000, 900), outline: 1),
-    segment((1000, 900), (1500, 100), outline: 1),
+    stitch((0, 0), (2000, 0)),
+    stitch((500, 200), (1000, 900), outline: 1),
+    stitch((1000, 900), (1500, 100), outline: 1),
   ])
 
   links = joined.edges.filter(edge => edge.kind is :link(_, _))
@@ -29,7 +29,7 @@ test "only the narrower of two links between the same lines is needed" {
   expect joined.shapes.size == 1
 }
 
-expect graph_of([segment((0, 0), (900, 0)), segment((0, 301), (900, 301), outline: 1)]).shapes
+expect graph_of([stitch((0, 0), (900, 0)), stitch((0, 301), (900, 301), outline: 1)]).shapes
   == [[0, 1], [2, 3]]
 
 expect graph_of([]).shapes.is_empty()

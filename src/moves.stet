@@ -1,0 +1,10 @@
+// What the needle does. The numbers in a kind are the indexes of segments.
+import ./geometry { Point }
+
+pub type Kind =
+  | sew(Size)         // along a stretch of this segment for the first time
+  | retrace(Size)     // along a stretch of this segment again
+  | link(Size, Size)  // across the gap from the first of these segments to the second
+  | jump              // with no stitch, leaving a thread to cut
+
+pub data Move { from: Point, to: Point, kind: Kind }

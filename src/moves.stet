@@ -8,3 +8,11 @@ pub type Kind =
   | jump              // with no stitch, leaving a thread to cut
 
 pub data Move { from: Point, to: Point, kind: Kind }
+
+// The segment that a move runs along, if it's neither a link nor a jump.
+pub fn Move.segment(self) -> Size? {
+  match @kind {
+    :sew(segment) | :retrace(segment) => segment
+    :link(_, _) | :jump => none
+  }
+}

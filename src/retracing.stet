@@ -138,7 +138,10 @@ fn cost_of(edge: Edge, joined: StitchGraph) -> u32 {
   u32(if edge.kind is :link(_, _) { length + link_penalty } else { length })
 }
 
-fn PathFinder.start(edit self, from: Size) { @search.start([Step { to: from, cost: 0 }]) }
+fn PathFinder.start(edit self, from: Size) {
+  // allow(slow-guard): The list that it checks has one item.
+  @search.start([Step { to: from, cost: 0 }])
+}
 
 // The next nearest odd node and the cost of reaching it, unless that's over the limit.
 fn PathFinder.next_odd(edit self, limit: Int = Int.max_value()) -> (Size, Int)? {

@@ -1,5 +1,6 @@
 // Short ways to write a drawing in a test. Coordinates are in micrometres.
 import ./geometry { Point }
+import ./moves { Kind, Move }
 import ./outline { Circle, Outline }
 import ./segment { Segment }
 
@@ -14,4 +15,8 @@ pub fn circle(x: Int, y: Int, radius: Int) -> Outline {
 
 pub fn stitch(from: (Int, Int), to: (Int, Int), outline: Size = 0) -> Segment {
   Segment { from: point(from.0, from.1), to: point(to.0, to.1), outline }
+}
+
+pub fn move(from: (Int, Int), to: (Int, Int), kind: Kind) -> Move {
+  Move { from: point(from.0, from.1), to: point(to.0, to.1), kind }
 }

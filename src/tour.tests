@@ -1,15 +1,11 @@
 import ./contacts
 import ./retracing
 import ./segment { Segment }
-import ./sketch { point, stitch }
+import ./sketch { move, stitch }
 
 fn tour_of(segments: [Segment]) -> List<Move> {
   joined = StitchGraph(segments, contacts.find(segments))
   walk(joined, retracing.count_passes(joined))
-}
-
-fn move(from: (Int, Int), to: (Int, Int), kind: Kind) -> Move {
-  Move { from: point(from.0, from.1), to: point(to.0, to.1), kind }
 }
 
 test "a T is sewn in one run, doubling back along its shortest arm" {

@@ -1,0 +1,171 @@
+// A route that keeps the rules. The graph, the retracing and the tour only propose one. It's
+// checked here, and the claims say that no Route can skip the checks.
+import ./contacts { Contact }
+import ./moves { Move }
+import ./retracing
+import ./route_rules as rules
+import ./segment { Segment }
+import ./stitch_graph { StitchGraph }
+import ./tour
+
+pub type Route {
+  pub readonly segments: List<Segment>,
+  pub readonly moves: List<Move>,
+  found: List<Contact>,
+}
+  // The needle goes nowhere except by these moves.
+  claim every at in 1..@moves.size { @moves[at].from == @moves[at - 1].to }
+  claim every move in @moves { rules.keeps_off_bare_fabric(move, @segments) }
+  claim rules.sews_every_place_once(@moves, @segments)
+  claim rules.never_cuts_a_shape(@moves, @segments, @found)
+
+pub fn Route.plan(take segments: List<Segment>) -> Route {
+  claim result.segments == old segments and result.found == contacts.find(old segments)
+
+  found = contacts.find(segments)
+  joined = StitchGraph(segments, found)
+  proposed = tour.walk(joined, retracing.count_passes(joined))
+  if broken_rule(proposed, segments, found) is some(rule) {
+    panic("the route broke a rule: {rule}")
+  }
+
+  Route { segments, moves: proposed, found }
+}
+
+type Rule = unbroken | on_the_lines | all_sewn_once | shapes_uncut
+
+fn broken_rule(moves: [Move], segments: [Segment], found: [Contact]) -> Rule? {
+  claim if result is none {
+    every at in 1..moves.size { moves[at].from == moves[at - 1].to }
+      and every move in moves { rules.keeps_off_bare_fabric(move, segments) }
+      and rules.sews_every_place_once(moves, segments)
+      and rules.never_cuts_a_shape(moves, segments, found)
+  }
+
+  for at in 1..moves.size {
+    if moves[at].from != moves[at - 1].to { return :unbroken }
+  }
+
+  if not moves.all(move => is_on_the_lines(move, segments)) { return :on_the_lines }
+  if not is_all_sewn_once(moves, segments) { return :all_sewn_once }
+  if not are_shapes_uncut(moves, segments, found) { return :shapes_uncut }
+  none
+}
+
+fn is_on_the_lines(move: Move, segments: [Segment]) -> Bool {
+  claim result == rules.keeps_off_bare_fabric(move, segments)
+
+  match move.kind {
+    :sew(on) | :retrace(on) => segments[on].holds(move.from) and segments[on].holds(move.to)
+    :link(from, to) => segments[from].holds(move.from)
+      and segments[to].holds(move.to)
+      and contacts.is_touching(move.from, move.to)
+    :jump => true
+  }
+}
+
+// The stretch of a segment that a first pass covers.
+data Span { segment: Size, start: Int, end: Int }
+
+spec fn Span.covers(self, segment: Int, place: Int) -> Bool {
+  @segment == segment and @start <= place < @end
+}
+
+fn is_all_sewn_once(moves: [Move], segments: [Segment]) -> Bool {
+  claim if result { rules.sews_every_place_once(moves, segments) }
+
+  var spans = first_passes(moves, segments)
+  spans.sort_by(span => (span.segment, span.start))
+  are_end_to_end(spans, segments)
+}
+
+fn first_passes(moves: [Move], segments: [Segment]) -> List<Span> {
+  claim every index: Int, place: Int {
+    result.count(span => span.covers(index, place))
+      == moves.count(move => rules.sews(move, segments, index, place))
+  }
+
+  var spans = List<Span>()
+  for at, move in moves {
+    invariant every index: Int, place: Int {
+      spans.count(span => span.covers(index, place))
+        == moves[..at].count(done => rules.sews(done, segments, index, place))
+    }
+
+    :sew(segment) = move.kind else continue
+    (from, to) = (segments[segment].position(move.from), segments[segment].position(move.to))
+    if from != to {
+      spans.push(Span { segment, start: min(from, to), end: max(from, to) })
+    }
+  }
+
+  spans
+}
+
+// Whether the spans go through each segment in turn, with no gap and no overlap.
+fn are_end_to_end(spans: [Span], segments: [Segment]) -> Bool {
+  claim if result {
+    every index, segment in segments {
+      every place in 0..rules.length_squared(segment.from, segment.to) {
+        spans.count(span => span.covers(index, place)) == 1
+      }
+    }
+  }
+
+  var current = 0, reached = 0
+  for at, span in spans {
+    invariant 0 <= current <= segments.size and reached >= 0
+    invariant every index, segment in segments {
+      every place in 0..rules.length_squared(segment.from, segment.to) {
+        spans[..at].count(done => done.covers(index, place))
+          == if index < current or (index == current and place < reached) { 1 } else { 0 }
+      }
+    }
+
+    if span.segment != current or span.start != reached or span.end < reached { return false }
+    reached = span.end
+    if reached == segments[current].end() {
+      current += 1
+      reached = 0
+    }
+  }
+
+  current == segments.size
+}
+
+fn are_shapes_uncut(moves: [Move], segments: [Segment], found: [Contact]) -> Bool {
+  claim if result { rules.never_cuts_a_shape(moves, segments, found) }
+
+  run_of = runs_by_outline(moves, segments) else return false
+  found.all(contact => {
+    (first, second) = (segments[contact.first.segment], segments[contact.second.segment])
+    run_of.get(first.outline) == run_of.get(second.outline)
+  })
+}
+
+// How many cuts come before each outline, or none if one is cut partway through.
+fn runs_by_outline(moves: [Move], segments: [Segment]) -> Map<Size, Int>? {
+  claim if result is some(run_of) {
+    every at, move in moves {
+      if rules.outline_of(move, segments) is some(outline) {
+        run_of.get(outline) == rules.cuts_before(moves, at)
+      }
+    }
+  }
+
+  var run_of = Map<Size, Int>(), cuts = 0
+  for at, move in moves {
+    invariant cuts == rules.cuts_before(moves, at)
+    invariant every done in 0..at {
+      if rules.outline_of(moves[done], segments) is some(outline) {
+        run_of.get(outline) == rules.cuts_before(moves, done)
+      }
+    }
+
+    if move.kind is :jump { cuts += 1 }
+    segment = move.segment() else continue
+    if run_of.get_or_insert(segments[segment].outline, cuts) != cuts { return none }
+  }
+
+  run_of
+}

@@ -1,0 +1,122 @@
+// The rules that a route has to keep, as claims use them. They share no code with the checks.
+import ./contacts { Contact }
+import ./geometry { Point }
+import ./moves { Move }
+import ./segment { Segment }
+
+// How far a point is along a segment, and to one side of it, each times the segment's length.
+pub spec fn along(segment: Segment, point: Point) -> Int {
+  (from, to) = (segment.from, segment.to)
+  (point.x - from.x) * (to.x - from.x) + (point.y - from.y) * (to.y - from.y)
+}
+
+pub spec fn aside(segment: Segment, point: Point) -> Int {
+  (from, to) = (segment.from, segment.to)
+  (point.y - from.y) * (to.x - from.x) - (point.x - from.x) * (to.y - from.y)
+}
+
+pub spec fn length_squared(from: Point, to: Point) -> Int {
+  (to.x - from.x) * (to.x - from.x) + (to.y - from.y) * (to.y - from.y)
+}
+
+// The point is between the segment's ends, and within a micrometre of its line.
+pub spec fn lies_on(point: Point, segments: [Segment], index: Int) -> Bool {
+  segment = segments.get(index) else return false
+  end = length_squared(segment.from, segment.to)
+  0 <= along(segment, point) <= end and aside(segment, point) * aside(segment, point) <= end
+}
+
+// A stitch stays on one segment, or goes no more than 0.3 mm from one segment to another.
+pub spec fn keeps_off_bare_fabric(move: Move, segments: [Segment]) -> Bool {
+  match move.kind {
+    :sew(on) | :retrace(on) => lies_on(move.from, segments, on) and lies_on(move.to, segments, on)
+    :link(from, to) => lies_on(move.from, segments, from)
+      and lies_on(move.to, segments, to)
+      and length_squared(move.from, move.to) <= 300 * 300
+    :jump => true
+  }
+}
+
+// It's the thread that mustn't cross bare fabric, and not just the needle. If both ends of a stitch
+// lie on a segment, then so does the place that's `part / whole` of the way between them.
+pub proof fn the_thread_lies_on_the_line(
+  from: Point,
+  to: Point,
+  segment: Segment,
+  part: Int,
+  whole: Int,
+) {
+  require lies_on(from, [segment], 0), lies_on(to, [segment], 0), 0 <= part <= whole
+
+  spec end = length_squared(segment.from, segment.to)
+  spec forward = (whole - part) * along(segment, from) + part * along(segment, to)
+  spec sideways = (whole - part) * aside(segment, from) + part * aside(segment, to)
+  claim 0 <= forward <= whole * end and sideways * sideways <= whole * whole * end
+
+  a_mix_is_no_larger(aside(segment, from), aside(segment, to), part, whole, end)
+}
+
+proof fn a_mix_is_no_larger(a: Int, b: Int, part: Int, whole: Int, limit: Int) {
+  require a * a <= limit, b * b <= limit, 0 <= part <= whole
+
+  spec mix = (whole - part) * a + part * b
+  claim mix * mix <= whole * whole * limit
+
+  spec larger = max(a.abs(), b.abs())
+  prove mix.abs() <= whole * larger
+  squares_keep_order(mix, whole * larger)
+  prove larger * larger <= limit
+}
+
+proof fn squares_keep_order(small: Int, large: Int) {
+  require small.abs() <= large
+  claim small * small <= large * large
+}
+
+// The move is a first pass over this place on this segment.
+pub spec fn sews(move: Move, segments: [Segment], index: Int, place: Int) -> Bool {
+  segment = segments.get(index) else return false
+  (from, to) = (along(segment, move.from), along(segment, move.to))
+  move.kind is :sew(on) and on == index and (from <= place < to or to <= place < from)
+}
+
+pub spec fn sews_every_place_once(moves: [Move], segments: [Segment]) -> Bool {
+  every index, segment in segments {
+    every place in 0..length_squared(segment.from, segment.to) {
+      moves.count(move => sews(move, segments, index, place)) == 1
+    }
+  }
+}
+
+pub spec fn outline_of(move: Move, segments: [Segment]) -> Size? {
+  match move.kind {
+    :sew(on) | :retrace(on) => segments.get(on)?.outline
+    :link(_, _) | :jump => none
+  }
+}
+
+pub spec fn cuts_before(moves: [Move], at: Int) -> Int {
+  moves.first_items(max(at, 0)).count(move => move.kind is :jump)
+}
+
+// The thread isn't cut between any stitch of one of these outlines and any stitch of the other.
+pub spec fn are_one_run(moves: [Move], segments: [Segment], first: Size, second: Size) -> Bool {
+  every i, a in moves {
+    every j, b in moves {
+      if outline_of(a, segments) == first and outline_of(b, segments) == second {
+        cuts_before(moves, i) == cuts_before(moves, j)
+      }
+    }
+  }
+}
+
+pub spec fn never_cuts_a_shape(moves: [Move], segments: [Segment], found: [Contact]) -> Bool {
+  every segment in segments {
+    are_one_run(moves, segments, segment.outline, segment.outline)
+  }
+    and every contact in found {
+      segments.get(contact.first.segment) is some(first)
+        and segments.get(contact.second.segment) is some(second)
+        and are_one_run(moves, segments, first.outline, second.outline)
+    }
+}

@@ -1,0 +1,101 @@
+// Measures both routes, and checks that they put the same length of thread on every outline.
+import ./design { Drawn }
+import ./strokes { Stroke }
+
+// Each stroke is rounded to this unit, so that a total doesn't depend on the order of its strokes.
+type Nanometres = Int
+
+// A stitch is split at a point up to a micrometre from its line, which may lengthen both halves.
+const rounding_per_split = 2000
+
+pub data Thread { count: Int = 0, length: Nanometres = 0 }
+
+pub data Usage {
+  outlines: List<Thread>,
+  retracing: Thread = Thread {},
+  links: Thread = Thread {},
+  jumps: Thread = Thread {},
+}
+
+fn Usage.of(route: [Stroke], outline_count: Size) -> Usage {
+  var usage = Usage { outlines: List.filled(outline_count, Thread {}) }
+  for stroke in route {
+    match stroke.purpose {
+      :sew(outline) => usage.outlines[outline].add(stroke)
+      :retrace(_) => usage.retracing.add(stroke)
+      :link => usage.links.add(stroke)
+      :jump => usage.jumps.add(stroke)
+    }
+  }
+
+  usage
+}
+
+fn Thread.add(edit self, stroke: Stroke) {
+  @count += 1
+  @length += (stroke.from.distance(stroke.to) * 1000.0).round().to_int()
+    else panic("a stroke is no longer than the fabric")
+}
+
+fn Usage.stitch_count(self) -> Int {
+  @outlines.sum(thread => thread.count) + @retracing.count + @links.count
+}
+
+fn Usage.on_outlines(self) -> Nanometres { @outlines.sum(thread => thread.length) }
+
+fn Usage.total(self) -> Nanometres {
+  @on_outlines() + @retracing.length + @links.length + @jumps.length
+}
+
+pub type Comparison { pub readonly before: Usage, pub readonly after: Usage }
+pub data LengthsDiffer { outline: Size }
+
+pub fn Comparison.of(old_route: [Stroke], new_route: [Stroke], outline_count: Size) -> Comparison {
+  (before, after) = (Usage.of(old_route, outline_count), Usage.of(new_route, outline_count))
+  for outline in 0..outline_count {
+    if not agree(before.outlines[outline], after.outlines[outline]) {
+      fail LengthsDiffer { outline }
+    }
+  }
+
+  Comparison { before, after }
+}
+
+fn agree(before: Thread, after: Thread) -> Bool {
+  splits = after.count - before.count
+  (after.length - before.length).abs() <= splits * rounding_per_split
+}
+
+pub fn Comparison.summary(self) -> Text {
+  (a, b) = (@before, @after)
+  row("", "Old route", "New route")
+    + row("Cuts", "{a.jumps.count}", "{b.jumps.count}")
+    + row("Stitches", "{a.stitch_count()}", "{b.stitch_count()}")
+    + length_row("Thread in all", a.total(), b.total())
+    + length_row("  on outlines", a.on_outlines(), b.on_outlines())
+    + length_row("  retracing", a.retracing.length, b.retracing.length)
+    + length_row("  links", a.links.length, b.links.length)
+    + length_row("  jumps", a.jumps.length, b.jumps.length)
+    + "\nBoth routes put the same length of thread on every outline.\n"
+}
+
+// The summary, and then a row for each outline.
+pub fn Comparison.report(self, drawing: [Drawn]) -> Text {
+  var report = @summary() + "\n" + row("Outline on", "Old route", "New route")
+  for index, drawn in drawing {
+    (a, b) = (@before.outlines[index], @after.outlines[index])
+    report += length_row("line {drawn.line}", a.length, b.length)
+  }
+
+  report
+}
+
+fn row(title: Str, before: Str, after: Str) -> Text {
+  "{title.pad_end(13)} {before.pad_start(14)} {after.pad_start(14)}\n"
+}
+
+fn length_row(title: Str, before: Nanometres, after: Nanometres) -> Text {
+  row(title, millimetres(before), millimetres(after))
+}
+
+fn millimetres(length: Nanometres) -> Text { "{(F64(length) / 1e6).to_fixed(1)} mm" }

@@ -1,0 +1,62 @@
+import ./sketch { lines, point }
+import ./strokes { Purpose }
+
+// Strokes from 0,0 through each of these points.
+fn through(stops: [(Int, Int, Purpose)]) -> List<Stroke> {
+  var route = List<Stroke>(), from = point(0, 0)
+  for (x, y, purpose) in stops {
+    route.push(Stroke { from, to: point(x, y), purpose })
+    from = point(x, y)
+  }
+
+  route
+}
+
+test "the report sets jumps, links and retracing apart from the outlines" {
+  old_route = through([(2000, 0, :sew(0)), (500, 200, :jump), (500, 1200, :sew(1))])
+  new_route =
+    through([(2000, 0, :sew(0)), (500, 0, :retrace(0)), (500, 200, :link), (500, 1200, :sew(1))])
+
+  drawing = [
+    Drawn { line: 2, outline: lines([(0, 0), (2000, 0)]) },
+    Drawn { line: 5, outline: lines([(500, 200), (500, 1200)]) },
+  ]
+
+  expect Comparison.of(old_route, new_route, 2).report(drawing) == """
+                       Old route      New route
+    Cuts                       1              0
+    Stitches                   2              4
+    Thread in all         4.5 mm         4.7 mm
+      on outlines         3.0 mm         3.0 mm
+      retracing           0.0 mm         1.5 mm
+      links               0.0 mm         0.2 mm
+      jumps               1.5 mm         0.0 mm
+
+    Both routes put the same length of thread on every outline.
+
+    Outline on         Old route      New route
+    line 2                2.0 mm         2.0 mm
+    line 5                1.0 mm         1.0 mm
+
+    """
+}
+
+test "lengths may differ only by the rounding of a split" {
+  old_route = through([(2000, 0, :sew(0))])
+  _ = Comparison.of(old_route, through([(700, 1, :sew(0)), (2000, 0, :sew(0))]), 1)
+
+  new_route = each(
+    through([]),
+    through([(1999, 0, :sew(0))]),
+    through([(2000, 0, :retrace(0))]),
+    through([(700, 0, :sew(0)), (2003, 0, :sew(0))]),
+  )
+
+  expect Comparison.of(old_route, new_route, 1) fails LengthsDiffer { outline: 0 }
+}
+
+test "thread on the wrong outline is caught, though the totals agree" {
+  old_route = through([(900, 0, :sew(0)), (2000, 0, :sew(1))])
+  new_route = through([(900, 0, :sew(1)), (2000, 0, :sew(0))])
+  expect Comparison.of(old_route, new_route, 2) fails LengthsDiffer { outline: 0 }
+}

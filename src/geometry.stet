@@ -15,4 +15,9 @@ pub fn Point.distance(self, other: Point) -> F64 { F64(@distance_squared(other))
 
 pub fn Point.vector(self) -> Vec2<F64> { vec2(F64(@x), F64(@y)) }
 
+pub type Millimetres = Decimal(3)
+
+pub fn millimetres(micrometres: Int) -> Millimetres { Millimetres.units(micrometres) }
+
+expect millimetres(-50).text() == "-0.050"
 expect Point { x: 1, y: -2 }.distance(Point { x: 4, y: 2 }) == 5.0

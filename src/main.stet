@@ -6,13 +6,14 @@ import ./comparison { Comparison }
 import ./design { Drawn }
 import ./geometry { Millimetres }
 import ./old_router { OldRouter, StitchLength }
+import ./preview
 import ./route { Route }
 import ./sampling
 import ./stitch_list
 import ./strokes
 
-// Routes a line embroidery design with few thread cuts, and writes stitches.csv and comparison.txt
-// to FOLDER.
+// Routes a line embroidery design with few thread cuts, and writes stitches.csv, preview.svg and
+// comparison.txt to FOLDER.
 data Options {
   design: cli.File,
   folder: cli.File,
@@ -69,6 +70,7 @@ fn route_design(drawing: [Drawn], stitch_length: StitchLength) -> Output {
     summary: compared.summary(),
     files: [
       ("stitches.csv", stitch_list.csv(new_route, drawing)),
+      ("preview.svg", preview.svg(old_route, new_route)),
       ("comparison.txt", compared.report(drawing)),
     ],
   }

@@ -17,7 +17,7 @@ fn refusal(exit_code: u8, message: Str) -> CommandResult {
   CommandResult { exit_code, stderr: "stitch-router: {message}\n" }
 }
 
-test "a design gives a stitch list and a comparison" with scenarios {
+test "a design gives a stitch list, a preview and a comparison" with scenarios {
   summary = """
                        Old route      New route
     Cuts                       2              1
@@ -50,6 +50,7 @@ test "a design gives a stitch list and a comparison" with scenarios {
   with_tool(() => {
     expect run_command("design out") == CommandResult { stdout: summary }
     expect read_file("out/stitches.csv") == stitches
+    expect read_file("out/preview.svg") is some(svg) and svg.contains("New route: 1 cut<")
     expect read_file("out/comparison.txt") is some(report)
       and report.starts_with(summary)
       and report.ends_with("line 4                2.0 mm         2.0 mm\n")

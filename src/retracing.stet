@@ -1,183 +1,125 @@
 // Chooses where to double back. A shape can be sewn in one run once every node but the run's two
-// ends has an even number of stitches. So the other odd nodes are paired up, and the shortest path
-// between each pair is sewn once more. Pairs are chosen greedily, and then swapped while that
-// helps.
+// ends has an even number of stitches, so some stretches get an extra pass.
+//
+// To *flip* a trail is to give an extra pass to each of its stretches that has none, and to take it
+// from the others. Flipping a loop leaves every node as even as it was, and flipping a trail from
+// one of the run's ends moves that end. So a greedy first choice can be shortened by flips.
 import graph { Search, Step }
-import ./stitch_graph { Edge, StitchGraph }
+import ./junctions { Junctions }
+import ./stitch_graph { StitchGraph }
+import ./trails
 
-// Staying on the lines is neater than crossing a gap, so a link has to save this much thread.
-const link_penalty = 500
+// These trade time for thread. With any values, every shape is still sewn in one run.
+const nearby_effort = 3000
+const end_effort = 100_000
+const max_starts = 100
+const max_end_moves = 10
 
-// Returns how many times to stitch each edge.
+// Returns how many times to stitch each edge, which is at most one more than it needs.
 pub fn count_passes(joined: StitchGraph) -> List<Int> {
-  var finder = PathFinder(joined), is_extra = List.filled(joined.edges.size, false)
-  for shape in joined.shapes {
-    odd = shape.filter(node => finder.is_odd[node])
-    if odd.size <= 2 { continue }
-
-    var pairing = Pairing.greedy(odd, edit finder)
-    pairing.improve(edit finder)
-
-    // Where two paths share an edge they cancel out, so no edge is sewn more than twice.
-    for pair in pairing.pairs {
-      for edge in finder.path(pair) { is_extra[edge] = not is_extra[edge] }
-    }
+  var passes = joined.edges.map(edge => Int(edge.is_needed)), planner = Planner(joined)
+  for shape in joined.shapes { planner.plan(shape) }
+  for index, stretch in planner.map.stretches {
+    if planner.savings[index] < 0 { continue }
+    for edge in stretch.edges { passes[edge] += 1 }
   }
 
-  List.filled_by(joined.edges.size, edge => Int(joined.edges[edge].is_needed) + Int(is_extra[edge]))
+  passes
 }
 
-// Two odd nodes, and the cost of the shortest path between them.
-data Pair { first: Size, second: Size, cost: Int }
-
-type Pairing { ends: [Size; 2], pairs: List<Pair> }
-
-fn Pairing.greedy(odd: [Int], edit finder: PathFinder) -> Pairing {
-  // In a shape with no loops, these are the two nodes that are farthest apart, which is best.
-  start = finder.farthest(odd[0])
-  ends = [start, finder.farthest(start)]
-
-  var pairs = List<Pair>(), is_taken = Set.of(ends)
-  for node in odd {
-    if is_taken.has(node) { continue }
-    is_taken.add(node)
-    pair = finder.pair_with_nearest(node, is_taken)
-    is_taken.add(pair.second)
-    pairs.push(pair)
-  }
-
-  Pairing { ends, pairs }
+type Planner {
+  map: Junctions,
+  search: Search,
+  is_odd: List<Bool>,  // by node, counting the needed and the extra passes
+  savings: List<Int>,  // by stretch, what a flip would save: above 0 just if it has an extra pass
+  changed: Set<Size> = Set(),  // the nodes that a loop worth flipping may now start from
 }
 
-// Every change lowers the total cost, so this ends.
-fn Pairing.improve(edit self, edit finder: PathFinder) {
-  loop {
-    while @swap_partners(edit finder) {}
-    if not @move_an_end(edit finder) { return }
-    while @move_an_end(edit finder) {}
-  }
-}
-
-// Lets each pair trade partners with a nearby one, and returns whether any did.
-fn Pairing.swap_partners(edit self, edit finder: PathFinder) -> Bool {
-  var index_of = Map<Size, Size>(), has_changed = false
-  for index, pair in @pairs {
-    index_of[pair.first] = index
-    index_of[pair.second] = index
-  }
-
-  for index in 0..@pairs.size {
-    // A trade is found from its longer pair, and neither new path can be twice as long as that.
-    pair = @pairs[index]
-    from_first = finder.odd_within(pair.first, 2 * pair.cost)
-    from_second = finder.odd_within(pair.second, 2 * pair.cost)
-    for node, cost in from_first {
-      other_index = index_of.get(node) else continue
-      other = @pairs[other_index]
-      partner = if node == other.first { other.second } else { other.first }
-      partner_cost = from_second.get(partner) else continue
-      if other_index == index or cost + partner_cost >= pair.cost + other.cost { continue }
-
-      @pairs[index] = Pair { first: pair.first, second: node, cost }
-      @pairs[other_index] = Pair { first: pair.second, second: partner, cost: partner_cost }
-      index_of[node] = index
-      index_of[pair.second] = other_index
-      has_changed = true
-      break
-    }
-  }
-
-  has_changed
-}
-
-// Makes the trade between the run's ends and a pair that saves the most, if there is one.
-fn Pairing.move_an_end(edit self, edit finder: PathFinder) -> Bool {
-  longest = @pairs.max_by(pair => pair.cost)?.cost else return false
-  var best: Trade? = none
-  for (end, other_end) in [(@ends[0], @ends[1]), (@ends[1], @ends[0])] {
-    costs = finder.odd_within(end, longest)
-    for index, pair in @pairs {
-      for (partner, ends) in [
-        (pair.first, [pair.second, other_end]),
-        (pair.second, [pair.first, other_end]),
-        (other_end, [pair.first, pair.second]),
-      ] {
-        cost = costs.get(partner) else continue
-        saving = pair.cost - cost
-        if saving > (best?.saving else 0) {
-          best = Trade { index, pair: Pair { first: end, second: partner, cost }, ends, saving }
-        }
-      }
-    }
-  }
-
-  trade = best else return false
-  @pairs[trade.index] = trade.pair
-  @ends = trade.ends
-  true
-}
-
-data Trade { index: Size, pair: Pair, ends: [Size; 2], saving: Int }
-
-// Searches outward from one node at a time. A search only costs as much as it visits.
-type PathFinder { joined: read StitchGraph, costs: List<u32>, is_odd: List<Bool>, search: Search }
-
-fn PathFinder.new(joined: StitchGraph) -> PathFinder {
+fn Planner.new(joined: StitchGraph) -> Planner {
   var is_odd = List.filled(joined.points.size, false)
   for edge in joined.edges {
     if not edge.is_needed { continue }
     for node in [edge.from, edge.to] { is_odd[node] = not is_odd[node] }
   }
 
-  costs = joined.edges.map(edge => cost_of(edge, joined))
-  PathFinder { joined, costs, is_odd, search: Search.new(joined.points.size) }
+  map = Junctions(joined)
+  savings = map.stretches.map(stretch => -stretch.cost)
+  Planner { map, search: Search.new(joined.points.size), is_odd, savings }
 }
 
-fn cost_of(edge: Edge, joined: StitchGraph) -> u32 {
-  length = joined.points[edge.from].distance_squared(joined.points[edge.to]).isqrt()
-  u32(if edge.kind is :link(_, _) { length + link_penalty } else { length })
+fn Planner.plan(edit self, shape: [Int]) {
+  odd = shape.filter(node => @is_odd[node])
+  if odd.size <= 2 { return }
+
+  for node in odd {
+    if @is_odd[node] { @flip(@trail_to_nearest_odd(node)) }
+  }
+
+  @flip_loops()
+
+  var ends = @open_the_run(odd.first_items(max_starts))
+
+  // In a shape with no loops, this effort searches all of it, and one move of each end finds the
+  // longest trail, which is best.
+  effort = end_effort + 4 * shape.size
+  for _ in 0..max_end_moves {
+    @flip_loops()
+    before = ends
+    for edit end in ends {
+      trail = trails.find_open(@map, @savings, end, effort) else continue
+      @flip(trail.stretches)
+      end = trail.end
+    }
+
+    if ends == before { return }
+  }
 }
 
-fn PathFinder.start(edit self, from: Size) {
+// Flips the best trail from any of these starts, in a run that's closed so far. Returns its ends.
+fn Planner.open_the_run(edit self, starts: [Int]) -> [Size; 2] {
+  best = starts
+      .filter_map(start => trails.find_open(@map, @savings, start, nearby_effort))
+      .max_by(trail => trail.saving)
+    else return [starts[0], starts[0]]
+
+  @flip(best.stretches)
+  [best.start, best.end]
+}
+
+fn Planner.flip(edit self, trail: [Size]) {
+  for index in trail {
+    @savings[index] = -@savings[index]
+    for node in [@map.stretches[index].from, @map.stretches[index].to] {
+      @is_odd[node] = not @is_odd[node]
+      @changed.add(node)
+    }
+  }
+}
+
+// Every flip saves thread, so this ends.
+fn Planner.flip_loops(edit self) {
+  while not @changed.is_empty() {
+    for node in replace(edit @changed, Set()) {
+      if trails.find_loop(@map, @savings, node, nearby_effort) is some(trail) { @flip(trail) }
+    }
+  }
+}
+
+fn Planner.trail_to_nearest_odd(edit self, from: Size) -> List<Size> {
   // allow(slow-guard): The list that it checks has one item.
   @search.start([Step { to: from, cost: 0 }])
-}
-
-// The next nearest odd node and the cost of reaching it, unless that's over the limit.
-fn PathFinder.next_odd(edit self, limit: Int = Int.max_value()) -> (Size, Int)? {
-  while @search.next() is some((node, cost)) and cost <= limit {
-    @search.relax_out_edges(@joined.network, @costs, _ => 0)
-    if @is_odd[node] { return (node, cost) }
-  }
-
-  none
-}
-
-fn PathFinder.farthest(edit self, from: Size) -> Size {
-  var farthest = from
-  @start(from)
-  while @next_odd() is some((node, _)) { farthest = node }
-  farthest
-}
-
-fn PathFinder.pair_with_nearest(edit self, from: Size, is_taken: Set<Size>) -> Pair {
-  @start(from)
   loop {
-    (node, cost) = @next_odd() else panic("a shape has an even number of odd nodes")
-    if not is_taken.has(node) { return Pair { first: from, second: node, cost } }
+    (node, _) = @search.next() else panic("a shape has an even number of odd nodes")
+    if node != from and @is_odd[node] {
+      path = @search.paths.path(node) else panic("the search has reached this node")
+      return path.edges.map(index => Size(index))
+    }
+
+    for index in @map.network.out_edges(node) {
+      // A step's cost can't pass 4 km. Understating a longer one only affects this first guess.
+      stretch = @map.stretches[index]
+      cost = u32(min(stretch.cost, Int(u32.max_value())))
+      _ = @search.relax(Step { to: stretch.other_end(node), cost, edge: index })
+    }
   }
-}
-
-// The cost of reaching each odd node that's within the limit, nearest first.
-fn PathFinder.odd_within(edit self, from: Size, limit: Int) -> Map<Size, Int> {
-  var costs = Map<Size, Int>()
-  @start(from)
-  while @next_odd(limit) is some((node, cost)) { costs[node] = cost }
-  costs
-}
-
-fn PathFinder.path(edit self, pair: Pair) -> List<u32> {
-  _ = @odd_within(pair.first, pair.cost)
-  path = @search.paths.path(pair.second) else panic("a pair's nodes are connected")
-  path.edges
 }

@@ -1,8 +1,10 @@
+import random
 import ./contacts
 import ./outline { Outline }
 import ./ruler
 import ./sampling
 import ./sketch { circle, lines }
+import ./stitch_graph { Edge }
 
 fn graph_of(outlines: [Outline]) -> StitchGraph {
   segments = sampling.sample(outlines, 2500)
@@ -75,4 +77,55 @@ test "no edge is sewn three times, and a shape is left with at most two odd node
   }
 
   for shape in joined.shapes { expect shape.count(node => degrees[node] % 2 == 1) <= 2 }
+}
+
+// A line between two of 16 places, which are the bits of `ends`.
+data Bar { ends: Int, length: Int }
+
+// The least retracing that a connected drawing needs, by trying every set of bars.
+fn least_retracing(bars: [Bar]) -> Int {
+  // For each set of places, the least retracing that leaves just those odd.
+  var least = List.filled(1 << 16, 1_000_000), odd = 0
+  for bar in bars { odd ^= bar.ends }
+  least[odd] = 0
+  for bar in bars {
+    for set in 0..least.size {
+      least[set] = min(least[set], least[set ^ bar.ends] + bar.length)
+    }
+  }
+
+  var best = least[0]
+  for first in 0..16 {
+    for second in 0..first { best = min(best, least[(1 << first) | (1 << second)]) }
+  }
+
+  best
+}
+
+test "over 30 made-up lattices, retracing is within 2% of the least possible" {
+  var rng = random.new(1), total = 0.0, least_total = 0
+  for _ in 0..30 {
+    xs = List.filled_by(4, at => at * 12 + rng.below(10))
+    ys = List.filled_by(4, at => at * 12 + rng.below(10))
+
+    // The top row and the columns are always drawn, so the lattice is connected.
+    var outlines = List<Outline>(), bars = List<Bar>()
+    for place in 0..16 {
+      (column, row) = (place % 4, place / 4)
+      if row < 3 {
+        outlines.push(down(xs[column], ys[row], ys[row + 1]))
+        bars.push(Bar { ends: 0b10001 << place, length: ys[row + 1] - ys[row] })
+      }
+
+      if column < 3 and (row == 0 or rng.below(3) > 0) {
+        outlines.push(across(ys[row], xs[column], xs[column + 1]))
+        bars.push(Bar { ends: 0b11 << place, length: xs[column + 1] - xs[column] })
+      }
+    }
+
+    total += retraced(outlines)
+    least_total += least_retracing(bars)
+  }
+
+  expect F64(least_total) <= total <= 1.02 * F64(least_total)
 }

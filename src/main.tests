@@ -1,5 +1,8 @@
 // These tests run the real main on a simulated machine.
+import random
 import server/scenarios { CommandResult, read_file, run_command, write_file }
+import ./made_up { Doodle, Dot }
+import ./ruler
 import ./sketch
 
 const design_text = """
@@ -103,5 +106,61 @@ test "a wrong answer from the old module stops the run" {
   expect route_design(drawing, 2500) fails Failure {
     trouble: :failed_check,
     message: "line 2: the old and new routes put different lengths of thread on this outline",
+  }
+}
+
+// Routes the doodles, and judges the stitch list that comes out by each of the spec's rules.
+fn try_design(all_doodles: [Doodle], stitch_length: StitchLength) {
+  doodles = all_doodles.filter(doodle => doodle.is_visible())
+  if doodles.is_empty() { return }
+
+  drawing = design.parse(doodles.map(doodle => doodle.text()).join("\n"))
+  rows = made_up.read_rows(route_design(drawing, stitch_length).files[0].1)
+  expect made_up.is_every_line_sewn(doodles, rows)
+  expect made_up.is_bare_fabric_left_bare(doodles, rows)
+  expect made_up.are_touching_lines_uncut(doodles, rows)
+
+  old_moves = OldRouter.route(drawing.map(drawn => drawn.outline), stitch_length)
+  expect rows.count(row => row.action == "jump") <= old_moves[1..].count(move => move.is_jump)
+
+  var old_lengths = List.filled(doodles.size, 0.0)
+  for at in 1..old_moves.size {
+    move = old_moves[at]
+    if not move.is_jump {
+      old_lengths[move.outline] += ruler.distance(old_moves[at - 1].to, move.to)
+    }
+  }
+
+  // The lengths agree to 0.005 mm over a whole outline, however often it's split.
+  for outline, old_length in old_lengths {
+    new_length = made_up.first_passes(rows, outline).sum(((from, to)) => ruler.distance(from, to))
+    expect (new_length - old_length).abs() <= 5.0
+  }
+}
+
+test "a made-up design keeps every rule" (doodles: List<Doodle>, stitch_length: StitchLength) {
+  set_time_limit(120s)
+  try_design(doodles, stitch_length)
+}
+
+test "so do 200 busy ones, at the usual stitch length" {
+  var rng = random.new(7)
+  for _ in 0..200 {
+    doodles: List<Doodle> = List.filled_by(2 + rng.below(10), _ => {
+      dots = List.filled_by(4, _ => Dot {
+        column: rng.below(7),
+        row: rng.below(7),
+        nudge: rng.below(2) * rng.below(401),
+      })
+
+      match rng.below(5) {
+        0 => :triangle(dots[0], dots[1], dots[2])
+        1 => :circle(dots[0], dots[1].row)
+        2 => :curve(dots[0], dots[1], dots[2], dots[3])
+        else => :line(dots[0], dots[1])
+      }
+    })
+
+    try_design(doodles, 2500)
   }
 }

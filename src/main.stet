@@ -53,6 +53,10 @@ fn read_design(file: Path) -> List<Drawn> {
 }
 
 fn route_design(drawing: [Drawn], stitch_length: StitchLength) -> Output {
+  claim if succeeds {
+    sampling.sample returned _ and Route.plan returned _ and Comparison.of returned _
+  }
+
   outlines = drawing.map(drawn => drawn.outline)
   segments = sampling.sample(outlines, stitch_length) catch e {
     trouble: Trouble = if e.fault is :too_small { :bad_design } else { :failed_check }

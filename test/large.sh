@@ -1,0 +1,39 @@
+#!/bin/sh
+# Routes designs far larger than any hoop through the built program, $PROGRAM. Each takes seconds.
+set -eu
+
+expect_cuts() {
+  timeout 120 "$PROGRAM" design out > summary
+  grep -q "^Cuts  *$1  *$2\$" summary || { cat summary; exit 1; }
+}
+
+# A wall of 45,000 bricks, where nearly every join needs retracing.
+awk 'BEGIN {
+  for (row = 0; row <= 300; row++) print "line 0," row * 4 " 1200," row * 4
+  for (row = 0; row < 300; row++)
+    for (x = row % 2 * 4; x < 1200; x += 8) print "line " x "," row * 4 " " x "," row * 4 + 4
+}' > design
+expect_cuts 45300 0
+
+# 720 rays from one point, where every ray touches every other.
+awk 'BEGIN {
+  for (ray = 0; ray < 720; ray++) {
+    angle = ray * atan2(0, -1) / 360
+    printf "line 0,0 %.3f,%.3f\n", 50 * cos(angle), 50 * sin(angle)
+  }
+}' > design
+expect_cuts 719 0
+
+# 40,000 dots that don't touch.
+awk 'BEGIN {
+  for (x = 0; x < 600; x += 3) for (y = 0; y < 600; y += 3) print "circle " x "," y " 1"
+}' > design
+expect_cuts 39999 39999
+
+# Outlines that reach the limits of the coordinates.
+cat > design <<'END'
+circle 0,0 10000
+curve -10000,-10000 10000,10000 -10000,10000 10000,-10000
+line -10000,10000 10000,-10000
+END
+expect_cuts 2 0

@@ -14,3 +14,19 @@
 4. With jumps and retracing set aside, each outline takes the same length of thread as it did on the
    old route.
 5. If the old sampler's points don't follow my drawing, I get an error and no stitch list.
+
+## Other rules
+- A gap is measured between stitches, which may cut a curve's bend by 0.05 mm. So two curves always
+  touch if they're drawn within 0.2 mm, and never if they're more than 0.4 mm apart.
+- Every sampled point is kept, and a point is added where the route turns at a join. So a stitch or
+  a link beside a join can be very short.
+- A line that's drawn twice is sewn twice, since each outline keeps its own thread.
+- Shapes are sewn in the order that they were first drawn. A run with two ends starts from the end
+  that's nearer the needle.
+- When retracing is chosen, a link counts as 0.5 mm longer than it is, to favor staying on the lines.
+- Each jump counts as one cut and as its own length of thread. The first thread and the last aren't
+  counted. The old route doesn't jump if an outline starts exactly where the last one ended.
+- Coordinates are rounded to 0.001 mm. A design with no outlines is refused, and so is one with an
+  outline that's too small to make a stitch.
+- The output folder is made if it's missing, and its three files are replaced one at a time. A run
+  that would replace the design is refused.

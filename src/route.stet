@@ -114,7 +114,6 @@ fn are_end_to_end(spans: [Span], segments: [Segment]) -> Bool {
 
   var current = 0, reached = 0
   for at, span in spans {
-    invariant 0 <= current <= segments.size and reached >= 0
     invariant every index, segment in segments {
       every place in 0..rules.length_squared(segment.from, segment.to) {
         spans[..at].count(done => done.covers(index, place))

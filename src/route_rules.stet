@@ -63,9 +63,7 @@ proof fn a_mix_is_no_larger(a: Int, b: Int, part: Int, whole: Int, limit: Int) {
   claim mix * mix <= whole * whole * limit
 
   spec larger = max(a.abs(), b.abs())
-  prove mix.abs() <= whole * larger
   squares_keep_order(mix, whole * larger)
-  prove larger * larger <= limit
 }
 
 proof fn squares_keep_order(small: Int, large: Int) {

@@ -5,6 +5,7 @@ import ./moves { Move }
 import ./retracing
 import ./route_rules as rules
 import ./segment { Segment }
+import ./segment_rules { length_squared }
 import ./stitch_graph { StitchGraph }
 import ./tour
 
@@ -106,7 +107,7 @@ fn first_passes(moves: [Move], segments: [Segment]) -> List<Span> {
 fn are_end_to_end(spans: [Span], segments: [Segment]) -> Bool {
   claim if result {
     every index, segment in segments {
-      every place in 0..rules.length_squared(segment.from, segment.to) {
+      every place in 0..length_squared(segment.from, segment.to) {
         spans.count(span => span.covers(index, place)) == 1
       }
     }
@@ -115,7 +116,7 @@ fn are_end_to_end(spans: [Span], segments: [Segment]) -> Bool {
   var current = 0, reached = 0
   for at, span in spans {
     invariant every index, segment in segments {
-      every place in 0..rules.length_squared(segment.from, segment.to) {
+      every place in 0..length_squared(segment.from, segment.to) {
         spans[..at].count(done => done.covers(index, place))
           == if index < current or (index == current and place < reached) { 1 } else { 0 }
       }

@@ -43,3 +43,15 @@ test "the proposed route always passes the checks" (ends: [(Place, Place, Place,
 
   _ = Route.plan(segments)
 }
+
+// Stitches this short and this close round nearly every join.
+test "a route is found for every pair of stitches in a square of 3 micrometres" {
+  places = List.filled_by(16, at => (at % 4 - 2, at / 4 - 2))
+  stitches = places.flat_map(from => places.filter(to => to != from).map(to => stitch(from, to)))
+  for first in stitches {
+    for second in stitches {
+      planned = Route.plan([first, Segment { ..second, outline: 1 }])
+      expect planned.moves.all(step => step.kind is not :jump)
+    }
+  }
+}

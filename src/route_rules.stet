@@ -3,27 +3,10 @@ import ./contacts { Contact }
 import ./geometry { Point }
 import ./moves { Move }
 import ./segment { Segment }
+import ./segment_rules { along, aside, is_on, length_squared }
 
-// How far a point is along a segment, and to one side of it, each times the segment's length.
-pub spec fn along(segment: Segment, point: Point) -> Int {
-  (from, to) = (segment.from, segment.to)
-  (point.x - from.x) * (to.x - from.x) + (point.y - from.y) * (to.y - from.y)
-}
-
-pub spec fn aside(segment: Segment, point: Point) -> Int {
-  (from, to) = (segment.from, segment.to)
-  (point.y - from.y) * (to.x - from.x) - (point.x - from.x) * (to.y - from.y)
-}
-
-pub spec fn length_squared(from: Point, to: Point) -> Int {
-  (to.x - from.x) * (to.x - from.x) + (to.y - from.y) * (to.y - from.y)
-}
-
-// The point is between the segment's ends, and within a micrometre of its line.
 pub spec fn lies_on(point: Point, segments: [Segment], index: Int) -> Bool {
-  segment = segments.get(index) else return false
-  end = length_squared(segment.from, segment.to)
-  0 <= along(segment, point) <= end and aside(segment, point) * aside(segment, point) <= end
+  segments.get(index) is some(segment) and is_on(segment, point)
 }
 
 // A stitch stays on one segment, or goes no more than 0.3 mm from one segment to another.

@@ -1,5 +1,6 @@
 // A segment is one stitch as the sampler placed it. The new route may split it where lines meet.
 import ./geometry { Point }
+import ./segment_rules as rules
 
 // `outline` is an index into the design.
 pub data Segment { from: Point, to: Point, outline: Size } where from != to
@@ -19,6 +20,8 @@ fn Segment.offset(self, point: Point) -> Int {
 
 // Whether a point is on the segment, give or take the micrometre that rounding may cost.
 pub fn Segment.holds(self, point: Point) -> Bool {
+  claim result == rules.is_on(self, point)
+
   offset = i128(@offset(point))
   0 <= @position(point) <= @end() and offset * offset <= @end()
 }
@@ -26,18 +29,27 @@ pub fn Segment.holds(self, point: Point) -> Bool {
 // The point that's `part / whole` of the way along.
 fn Segment.point_at(self, part: Int, whole: Int) -> Point {
   require 0 < part < whole
+  claim rules.is_rounded_from(self, part, whole, result) and rules.is_on(self, result)
 
-  Point {
+  point = Point {
     x: @from.x + share_of(@to.x - @from.x, part, whole),
     y: @from.y + share_of(@to.y - @from.y, part, whole),
   }
+
+  proof rules.rounding_stays_on(self, part, whole, point)
+  point
 }
 
 fn share_of(amount: Int, part: Int, whole: Int) -> Int {
+  proved require 0 < part < whole
+  claim rules.rounds_to(amount * part, whole, result)
+
   amount.mul_div(part, whole, :half_up) else panic("a share is no more than the whole")
 }
 
 pub fn Segment.nearest(self, point: Point) -> Point {
+  claim rules.is_on(self, result)
+
   position = @position(point)
   if position <= 0 { return @from }
   if position >= @end() { return @to }
@@ -46,6 +58,9 @@ pub fn Segment.nearest(self, point: Point) -> Point {
 
 // A point on this segment and a point on the other, as near to each other as any.
 pub fn Segment.closest_points(self, other: Segment) -> (Point, Point) {
+  claim rules.is_on(self, result.0) and rules.is_on(other, result.1)
+  claim never panics
+
   // Segments that don't cross are closest at an end of one of them.
   var best = (@from, other.nearest(@from))
   for pair in [

@@ -46,12 +46,7 @@ proof fn a_mix_is_no_larger(a: Int, b: Int, part: Int, whole: Int, limit: Int) {
   claim mix * mix <= whole * whole * limit
 
   spec larger = max(a.abs(), b.abs())
-  squares_keep_order(mix, whole * larger)
-}
-
-proof fn squares_keep_order(small: Int, large: Int) {
-  require small.abs() <= large
-  claim small * small <= large * large
+  segment_rules.squares_keep_order(mix, whole * larger)
 }
 
 // The move is a first pass over this place on this segment.

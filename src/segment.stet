@@ -49,17 +49,27 @@ fn share_of(amount: Int, part: Int, whole: Int) -> Int {
 
 pub fn Segment.nearest(self, point: Point) -> Point {
   claim rules.is_on(self, result)
+  claim if rules.is_close(self, point) { rules.length_squared(point, result) <= 300 * 300 }
+
+  proof rules.an_end_may_be_nearest(self, point)
 
   position = @position(point)
   if position <= 0 { return @from }
   if position >= @end() { return @to }
-  if @holds(point) { point } else { @point_at(position, @end()) }
+  if @holds(point) { return point }
+
+  foot = @point_at(position, @end())
+  proof rules.rounding_keeps_it_near(self, point, foot)
+  foot
 }
 
 // A point on this segment and a point on the other, as near to each other as any.
 pub fn Segment.closest_points(self, other: Segment) -> (Point, Point) {
   claim rules.is_on(self, result.0) and rules.is_on(other, result.1)
+  claim if rules.touch(self, other) { rules.length_squared(result.0, result.1) <= 300 * 300 }
   claim never panics
+
+  proof rules.a_touch_is_at_a_crossing_or_an_end(self, other)
 
   // Segments that don't cross are closest at an end of one of them.
   var best = (@from, other.nearest(@from))
@@ -76,6 +86,7 @@ pub fn Segment.closest_points(self, other: Segment) -> (Point, Point) {
 
   (before, after) = (other.offset(@from).abs(), other.offset(@to).abs())
   crossing = @point_at(before, before + after)
+  proof rules.a_crossing_is_close(self, other, crossing)
   (crossing, other.nearest(crossing))
 }
 

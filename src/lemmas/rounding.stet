@@ -44,3 +44,67 @@ proof fn rounding_strays_little(width: Int, height: Int, part: Int, whole: Int, 
     <= (error_x * error_x + error_y * error_y) * (width * width + height * height)
   prove (whole * stray) * (whole * stray) <= whole * whole * (width * width + height * height)
 }
+
+// Rounding the nearest place on a segment adds less than a micrometre to a gap.
+pub proof fn rounding_keeps_it_near(segment: Segment, point: Point, foot: Point) {
+  spec end = length_squared(segment.from, segment.to)
+
+  require is_rounded_from(segment, along(segment, point), end, foot)
+
+  claim if is_close(segment, point) { length_squared(point, foot) <= 300 * 300 }
+
+  spec (part, sideways) = (along(segment, point), aside(segment, point))
+  spec (x, y) = (x_at(segment, part, end), y_at(segment, part, end))
+  spec (width, height) = (segment.to.x - segment.from.x, segment.to.y - segment.from.y)
+  if is_close(segment, point) {
+    mul_monotonic(sideways * sideways, sure_gap * sure_gap * end, end * end)
+    prove is_narrow(0, sideways * end, end, end)
+    turning_keeps_a_gap(
+      point.x * end - x,
+      point.y * end - y,
+      width,
+      height,
+      end,
+      0,
+      sideways * end,
+      end,
+    )
+    a_rounded_gap_is_small(
+      point.x * end - x,
+      point.y * end - y,
+      end,
+      point.x - foot.x,
+      point.y - foot.y,
+    )
+  }
+}
+
+proof fn a_rounded_gap_is_small(width: Int, height: Int, whole: Int, x: Int, y: Int) {
+  require 0 < whole, is_sure_gap(width, height, whole)
+  require rounds_to(width, whole, x), rounds_to(height, whole, y)
+  claim x * x + y * y <= 300 * 300
+
+  spec (error_x, error_y) = (x * whole - width, y * whole - height)
+  squares_keep_order(2 * error_x, whole)
+  squares_keep_order(2 * error_y, whole)
+  squares_keep_order(0, width - sure_gap * error_x)
+  squares_keep_order(0, height - sure_gap * error_y)
+  scaling_keeps_order(x * x + y * y, 300 * 300, whole * whole)
+}
+
+// The place where two segments cross is on both, so once it's rounded it's still close to b.
+pub proof fn a_crossing_is_close(a: Segment, b: Segment, crossing: Point) {
+  spec (before, after) = (aside(b, a.from).abs(), aside(b, a.to).abs())
+
+  require straddles(a, b), straddles(b, a), is_rounded_from(a, before, before + after, crossing)
+
+  claim is_close(b, crossing)
+
+  spec (on_b, whole) = (aside(a, b.from).abs(), before + after)
+  prove whole == on_b + aside(a, b.to).abs()
+  prove x_at(a, before, whole) == x_at(b, on_b, whole) by { cases aside(b, a.from) < 0 }
+  prove y_at(a, before, whole) == y_at(b, on_b, whole) by { cases aside(b, a.from) < 0 }
+  squares_keep_order(crossing.x * whole - x_at(b, on_b, whole), whole)
+  squares_keep_order(crossing.y * whole - y_at(b, on_b, whole), whole)
+  any_place_will_do(b, on_b, whole, crossing)
+}

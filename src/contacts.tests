@@ -1,3 +1,4 @@
+import random
 import ./ruler
 import ./sketch { point, stitch }
 
@@ -24,11 +25,47 @@ test "the grid finds just the pairs that a ruler says touch" (ends: [(Near, Near
     if (a, b) != (c, d) { segments.push(stitch((a, b), (c, d), outline: index)) }
   }
 
+  compare_with_a_ruler(segments)
+}
+
+test "so it does for outlines of long and short stitches, anywhere on the fabric" (seed: u32) {
+  var rng = random.new(seed), segments = List<Segment>()
+  step = [3, 400, 2000, 8500][rng.below(4)]
+  edge = geometry.max_coordinate - 7 * step
+  center = List.filled_by(2, _ => [-edge, edge, rng.below(2 * edge) - edge][rng.below(3)])
+  for outline in 0..5 {
+    var from = (center[0] + rng.below(step), center[1] + rng.below(step))
+    for _ in 0..=rng.below(6) {
+      to = (from.0 + rng.below(2 * step + 1) - step, from.1 + rng.below(2 * step + 1) - step)
+      if from != to { segments.push(stitch(from, to, outline)) }
+      from = to
+    }
+  }
+
+  compare_with_a_ruler(segments)
+}
+
+test "the widest gap is found wherever it falls on the grid" {
+  near = each(-10_000_000, -1000, 9_997_000)
+  for at in near..=near + cell_size {
+    for gap in [300, 301] {
+      (far, count) = (at + gap, Int(gap == 300))
+      expect find([stitch((at, 0), (at, 9)), stitch((far, 0), (far, 9), 1)]).size == count
+      expect find([stitch((0, far), (9, far)), stitch((0, at), (9, at), 1)]).size == count
+    }
+  }
+}
+
+fn compare_with_a_ruler(segments: [Segment]) {
   found = find(segments)
   for second, b in segments {
     for first, a in segments[..second] {
       gap = ruler.gap((a.from, a.to), (b.from, b.to))
       here = found.filter(it => it.first.segment == first and it.second.segment == second)
+      if second == first + 1 and a.outline == b.outline {
+        expect here.is_empty()
+        continue
+      }
 
       // Rounding a point to a micrometre may settle a gap that's within one of the tolerance.
       expect here.size <= 1 and (gap > 299.0 or here.size == 1) and (gap < 301.0 or here.size == 0)

@@ -19,6 +19,8 @@ pub type Route {
   claim every move in @moves { rules.keeps_off_bare_fabric(move, @segments) }
   claim rules.sews_every_place_once(@moves, @segments)
   claim rules.never_cuts_a_shape(@moves, @segments, @found)
+  claim rules.never_cuts_touching_lines(@moves, @segments)
+  claim every contact in @found { contact.is_real(@segments) }
 
 pub fn Route.plan(take segments: List<Segment>) -> Route {
   claim result.segments == old segments and result.found == contacts.find(old segments)
@@ -30,6 +32,7 @@ pub fn Route.plan(take segments: List<Segment>) -> Route {
     panic("the route broke a rule: {rule}")
   }
 
+  proof rules.every_touch_is_covered(proposed, segments, found)
   Route { segments, moves: proposed, found }
 }
 

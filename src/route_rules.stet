@@ -96,3 +96,27 @@ pub spec fn never_cuts_a_shape(moves: [Move], segments: [Segment], found: [Conta
         and are_one_run(moves, segments, first.outline, second.outline)
     }
 }
+
+// The same of all the segments that touch, whether or not any search found them.
+pub spec fn never_cuts_touching_lines(moves: [Move], segments: [Segment]) -> Bool {
+  every a in segments {
+    every b in segments {
+      if segment_rules.touch(a, b) { are_one_run(moves, segments, a.outline, b.outline) }
+    }
+  }
+}
+
+pub proof fn every_touch_is_covered(moves: [Move], segments: [Segment], found: [Contact]) {
+  require never_cuts_a_shape(moves, segments, found), contacts.misses_none(segments, found)
+  claim never_cuts_touching_lines(moves, segments)
+
+  prove every first, a in segments {
+    every second, b in segments {
+      if segment_rules.touch(a, b) { are_one_run(moves, segments, a.outline, b.outline) }
+    }
+  } by {
+    segment_rules.touching_is_mutual(a, b)
+    if first < second { prove contacts.is_not_missed(segments, found, first, second) }
+    if second < first { prove contacts.is_not_missed(segments, found, second, first) }
+  }
+}

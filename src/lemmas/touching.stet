@@ -39,6 +39,14 @@ pub spec fn has_a_close_end(a: Segment, b: Segment) -> Bool {
   is_close(b, a.from) or is_close(b, a.to) or is_close(a, b.from) or is_close(a, b.to)
 }
 
+pub proof fn touching_is_mutual(a: Segment, b: Segment) {
+  claim if touch(a, b) { touch(b, a) }
+
+  prove every on_a: Int, on_b: Int, whole: Int {
+    if touch_at(a, on_a, b, on_b, whole) { touch_at(b, on_b, a, on_a, whole) }
+  }
+}
+
 pub proof fn a_touch_is_at_a_crossing_or_an_end(a: Segment, b: Segment) {
   claim if touch(a, b) {
     (straddles(a, b) and straddles(b, a)) or has_a_close_end(a, b)
@@ -283,4 +291,61 @@ proof fn a_smaller_share_is_narrow(y: Int, whole: Int, new_y: Int, new_whole: In
   squares_keep_order(new_y * whole, y * new_whole)
   mul_monotonic(y * y, limit * whole * whole, new_whole * new_whole)
   scaling_keeps_order(new_y * new_y, limit * new_whole * new_whole, whole * whole)
+}
+
+// Along one axis, the gap between two segments' extents is no wider than the sure gap.
+pub spec fn extents_are_near(a_from: Int, a_to: Int, b_from: Int, b_to: Int) -> Bool {
+  min(a_from, a_to) <= max(b_from, b_to) + sure_gap
+    and min(b_from, b_to) <= max(a_from, a_to) + sure_gap
+}
+
+pub spec fn boxes_are_near(a: Segment, b: Segment) -> Bool {
+  extents_are_near(a.from.x, a.to.x, b.from.x, b.to.x)
+    and extents_are_near(a.from.y, a.to.y, b.from.y, b.to.y)
+}
+
+pub proof fn touching_boxes_are_near(a: Segment, b: Segment) {
+  require touch(a, b)
+  claim boxes_are_near(a, b)
+
+  prove every on_a: Int, on_b: Int, whole: Int {
+    if touch_at(a, on_a, b, on_b, whole) { boxes_are_near(a, b) }
+  } by {
+    a_side_is_no_longer(
+      x_at(a, on_a, whole) - x_at(b, on_b, whole),
+      y_at(a, on_a, whole) - y_at(b, on_b, whole),
+      whole,
+    )
+    near_places_have_near_extents(a.from.x, a.to.x, on_a, b.from.x, b.to.x, on_b, whole)
+    near_places_have_near_extents(a.from.y, a.to.y, on_a, b.from.y, b.to.y, on_b, whole)
+  }
+}
+
+proof fn a_side_is_no_longer(width: Int, height: Int, whole: Int) {
+  require 0 < whole, is_sure_gap(width, height, whole)
+  claim width.abs() <= sure_gap * whole and height.abs() <= sure_gap * whole
+}
+
+proof fn near_places_have_near_extents(
+  a0: Int,
+  a1: Int,
+  on_a: Int,
+  b0: Int,
+  b1: Int,
+  on_b: Int,
+  whole: Int,
+) {
+  require 0 < whole, 0 <= on_a <= whole, 0 <= on_b <= whole
+  require (mix(a0, a1, on_a, whole) - mix(b0, b1, on_b, whole)).abs() <= sure_gap * whole
+  claim extents_are_near(a0, a1, b0, b1)
+
+  a_mix_is_between(a0, a1, on_a, whole)
+  a_mix_is_between(b0, b1, on_b, whole)
+  scaling_keeps_order(min(a0, a1), max(b0, b1) + sure_gap, whole)
+  scaling_keeps_order(min(b0, b1), max(a0, a1) + sure_gap, whole)
+}
+
+proof fn a_mix_is_between(from: Int, to: Int, part: Int, whole: Int) {
+  require 0 <= part <= whole
+  claim min(from, to) * whole <= mix(from, to, part, whole) <= max(from, to) * whole
 }

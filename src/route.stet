@@ -1,11 +1,11 @@
 // A route that keeps the rules. The graph, the retracing and the tour only propose one. It's
 // checked here, and the claims say that no Route can skip the checks.
 import ./contacts { Contact }
+import ./coverage
 import ./moves { Move }
 import ./retracing
-import ./route_rules as rules
+import ./route_rules as rules { Rule }
 import ./segment { Segment }
-import ./segment_rules { length_squared }
 import ./stitch_graph { StitchGraph }
 import ./tour
 
@@ -18,6 +18,8 @@ pub type Route {
   claim every at in 1..@moves.size { @moves[at].from == @moves[at - 1].to }
   claim every move in @moves { rules.keeps_off_bare_fabric(move, @segments) }
   claim rules.sews_every_place_once(@moves, @segments)
+  claim rules.retraces_no_place_twice(@moves, @segments)
+  claim rules.retraces_only_what_is_sewn(@moves, @segments)
   claim rules.never_cuts_a_shape(@moves, @segments, @found)
   claim rules.never_cuts_touching_lines(@moves, @segments)
   claim every contact in @found { contact.is_real(@segments) }
@@ -36,13 +38,13 @@ pub fn Route.plan(take segments: List<Segment>) -> Route {
   Route { segments, moves: proposed, found }
 }
 
-type Rule = unbroken | on_the_lines | all_sewn_once | shapes_uncut
-
 fn broken_rule(moves: [Move], segments: [Segment], found: [Contact]) -> Rule? {
   claim if result is none {
     every at in 1..moves.size { moves[at].from == moves[at - 1].to }
       and every move in moves { rules.keeps_off_bare_fabric(move, segments) }
       and rules.sews_every_place_once(moves, segments)
+      and rules.retraces_no_place_twice(moves, segments)
+      and rules.retraces_only_what_is_sewn(moves, segments)
       and rules.never_cuts_a_shape(moves, segments, found)
   }
 
@@ -51,7 +53,7 @@ fn broken_rule(moves: [Move], segments: [Segment], found: [Contact]) -> Rule? {
   }
 
   if not moves.all(move => is_on_the_lines(move, segments)) { return :on_the_lines }
-  if not is_all_sewn_once(moves, segments) { return :all_sewn_once }
+  if coverage.broken_rule(moves, segments) is some(rule) { return rule }
   if not are_shapes_uncut(moves, segments, found) { return :shapes_uncut }
   none
 }
@@ -66,74 +68,6 @@ fn is_on_the_lines(move: Move, segments: [Segment]) -> Bool {
       and contacts.is_touching(move.from, move.to)
     :jump => true
   }
-}
-
-// The stretch of a segment that a first pass covers.
-data Span { segment: Size, start: Int, end: Int }
-
-spec fn Span.covers(self, segment: Int, place: Int) -> Bool {
-  @segment == segment and @start <= place < @end
-}
-
-fn is_all_sewn_once(moves: [Move], segments: [Segment]) -> Bool {
-  claim if result { rules.sews_every_place_once(moves, segments) }
-
-  var spans = first_passes(moves, segments)
-  spans.sort_by(span => (span.segment, span.start))
-  are_end_to_end(spans, segments)
-}
-
-fn first_passes(moves: [Move], segments: [Segment]) -> List<Span> {
-  claim every index: Int, place: Int {
-    result.count(span => span.covers(index, place))
-      == moves.count(move => rules.sews(move, segments, index, place))
-  }
-
-  var spans = List<Span>()
-  for at, move in moves {
-    invariant every index: Int, place: Int {
-      spans.count(span => span.covers(index, place))
-        == moves[..at].count(done => rules.sews(done, segments, index, place))
-    }
-
-    :sew(segment) = move.kind else continue
-    (from, to) = (segments[segment].position(move.from), segments[segment].position(move.to))
-    if from != to {
-      spans.push(Span { segment, start: min(from, to), end: max(from, to) })
-    }
-  }
-
-  spans
-}
-
-// Whether the spans go through each segment in turn, with no gap and no overlap.
-fn are_end_to_end(spans: [Span], segments: [Segment]) -> Bool {
-  claim if result {
-    every index, segment in segments {
-      every place in 0..length_squared(segment.from, segment.to) {
-        spans.count(span => span.covers(index, place)) == 1
-      }
-    }
-  }
-
-  var current = 0, reached = 0
-  for at, span in spans {
-    invariant every index, segment in segments {
-      every place in 0..length_squared(segment.from, segment.to) {
-        spans[..at].count(done => done.covers(index, place))
-          == if index < current or (index == current and place < reached) { 1 } else { 0 }
-      }
-    }
-
-    if span.segment != current or span.start != reached or span.end < reached { return false }
-    reached = span.end
-    if reached == segments[current].end() {
-      current += 1
-      reached = 0
-    }
-  }
-
-  current == segments.size
 }
 
 fn are_shapes_uncut(moves: [Move], segments: [Segment], found: [Contact]) -> Bool {

@@ -1,3 +1,4 @@
+import ./moves { Kind }
 import ./sketch { move, stitch }
 
 // What the checks say of a route for two lines that touch across a gap of 0.1 mm.
@@ -29,6 +30,52 @@ expect verdict([
   move((1500, 0), (2000, 0), :jump),
   move((2000, 0), (1500, 0), :sew(1)),
 ]) == :shapes_uncut
+
+// The verdict on a route that goes from 1000,0 to each of these places along the second line.
+fn verdict_on_passes(stops: [(Int, Kind)]) -> Rule? {
+  var proposed: List<Move> = [left, link], from = 1000
+  for (to, kind) in stops {
+    proposed.push(move((from, 0), (to, 0), kind))
+    from = to
+  }
+
+  verdict(proposed)
+}
+
+const sew = Kind.sew(1)
+const again = Kind.retrace(1)
+
+test verdict_on_passes {
+  [(2000, sew), (1000, again)]                => none
+  [(1300, sew), (1600, sew), (2000, sew), (1500, again), (1100, again)] => none
+  [(2000, again), (1000, sew)]                => :sewn_first
+  [(1999, sew), (2000, again), (1999, sew)]   => :sewn_first
+  [(2000, sew), (1000, again), (2000, again)] => :retraced_once
+  [(2000, sew), (1500, again), (1501, again)] => :retraced_once
+}
+
+test "the checks accept just the short walks that a tally of passes accepts" {
+  segments = [stitch((0, 0), (3, 0))]
+  (start, size) = (each(0..4), each(1..=4))
+  for code in 0..6.pow(size) {
+    var proposed = List<Move>(), from = start, tally = [0; 3], is_fair = true
+    for step in 0..size {
+      digit = code / 6.pow(step) % 6
+      (to, earlier_passes) = ((from + 1 + digit % 3) % 4, digit / 3)
+      proposed.push(
+        move((from, 0), (to, 0), if earlier_passes == 0 { :sew(0) } else { :retrace(0) })
+      )
+      for place in min(from, to)..max(from, to) {
+        if tally[place] != earlier_passes { is_fair = false }
+        tally[place] += 1
+      }
+
+      from = to
+    }
+
+    expect (broken_rule(proposed, segments, []) is none) == (is_fair and not tally.has(0))
+  }
+}
 
 // A few micrometres apart, rounding matters most. A few hundred apart, the tolerance does.
 type Place = Int where -6 <= it <= 6

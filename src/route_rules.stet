@@ -5,6 +5,8 @@ import ./moves { Move }
 import ./segment { Segment }
 import ./segment_rules { along, aside, is_on, length_squared }
 
+pub type Rule = unbroken | on_the_lines | all_sewn_once | retraced_once | sewn_first | shapes_uncut
+
 pub spec fn lies_on(point: Point, segments: [Segment], index: Int) -> Bool {
   segments.get(index) is some(segment) and is_on(segment, point)
 }
@@ -49,17 +51,41 @@ proof fn a_mix_is_no_larger(a: Int, b: Int, part: Int, whole: Int, limit: Int) {
   segment_rules.squares_keep_order(mix, whole * larger)
 }
 
-// The move is a first pass over this place on this segment.
-pub spec fn sews(move: Move, segments: [Segment], index: Int, place: Int) -> Bool {
+spec fn passes_over(move: Move, segments: [Segment], index: Int, place: Int) -> Bool {
   segment = segments.get(index) else return false
   (from, to) = (along(segment, move.from), along(segment, move.to))
-  move.kind is :sew(on) and on == index and (from <= place < to or to <= place < from)
+  from <= place < to or to <= place < from
+}
+
+// The move is a first pass over this place on this segment.
+pub spec fn sews(move: Move, segments: [Segment], index: Int, place: Int) -> Bool {
+  move.kind is :sew(on) and on == index and passes_over(move, segments, index, place)
+}
+
+pub spec fn retraces(move: Move, segments: [Segment], index: Int, place: Int) -> Bool {
+  move.kind is :retrace(on) and on == index and passes_over(move, segments, index, place)
 }
 
 pub spec fn sews_every_place_once(moves: [Move], segments: [Segment]) -> Bool {
   every index, segment in segments {
     every place in 0..length_squared(segment.from, segment.to) {
       moves.count(move => sews(move, segments, index, place)) == 1
+    }
+  }
+}
+
+pub spec fn retraces_no_place_twice(moves: [Move], segments: [Segment]) -> Bool {
+  every index: Int, place: Int {
+    moves.count(move => retraces(move, segments, index, place)) <= 1
+  }
+}
+
+pub spec fn retraces_only_what_is_sewn(moves: [Move], segments: [Segment]) -> Bool {
+  every at, move in moves {
+    every index: Int, place: Int {
+      if retraces(move, segments, index, place) {
+        any earlier in 0..at { sews(moves[earlier], segments, index, place) }
+      }
     }
   }
 }

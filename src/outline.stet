@@ -26,6 +26,17 @@ pub fn Outline.part_count(self) -> Size {
   }
 }
 
+// The point where the pen is after this many parts. A circle starts and ends on its right.
+pub fn Outline.corner(self, parts: Size) -> Point {
+  require parts <= @part_count()
+
+  match self {
+    :lines(corners) => corners[parts]
+    :circle(circle) => Point { x: circle.center.x + circle.radius, y: circle.center.y }
+    :curves(points) => points[3 * parts]
+  }
+}
+
 // Where the pen is in one of those parts, which it draws as `t` goes from 0 to 1. The sampler is
 // checked against this, so it shares no code with it.
 pub fn Outline.at(self, part: Size, t: F64) -> Vec2<F64> {

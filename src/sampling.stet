@@ -3,6 +3,7 @@ import vectors { Vec2 }
 import ./geometry { Point }
 import ./old_router { OldRouter, Sample, StitchLength }
 import ./outline { Outline }
+import ./sampling_rules as rules
 import ./segment { Segment }
 
 // The sampler rounds each point to a whole micrometre.
@@ -27,50 +28,111 @@ pub data BadSamples { outline: Size, fault: Fault }
 
 // Returns the segments of each outline in turn, in the order that they were drawn.
 pub fn sample(outlines: [Outline], stitch_length: StitchLength) -> List<Segment> {
+  claim if succeeds {
+    rules.follow_the_drawing(result, outlines) and rules.are_short_enough(result, stitch_length)
+  }
+
   var segments = List<Segment>()
   for index, outline in outlines {
+    invariant rules.follow_the_drawing(segments, outlines[..index])
+    invariant rules.are_short_enough(segments, stitch_length)
+
     samples = OldRouter.sample(outline, stitch_length)
-    check(outline, samples, stitch_length) catch fault { fail BadSamples { outline: index, fault } }
-    for at in 1..samples.size {
-      (from, to) = (samples[at - 1].point, samples[at].point)
-      if from != to { segments.push(Segment { from, to, outline: index }) }
+    stitches = checked_stitches(outline, index, samples, stitch_length) catch fault {
+      fail BadSamples { outline: index, fault }
     }
+
+    prove rules.stitches_on(index, segments + stitches) == stitches
+    prove every done in 0..index {
+      rules.stitches_on(done, segments + stitches) == rules.stitches_on(done, segments)
+    }
+
+    segments.append(stitches)
   }
 
   segments
 }
 
-fn check(outline: Outline, samples: [Sample], stitch_length: StitchLength) {
-  if samples.is_empty() or samples[0].along != 0.0 { fail Fault.incomplete }
+// Joins the samples of the outline that has this index, or fails if they don't follow it.
+fn checked_stitches(
+  outline: Outline,
+  index: Size,
+  samples: [Sample],
+  stitch_length: StitchLength,
+) -> List<Segment> {
+  claim if succeeds {
+    not result.is_empty()
+      and rules.trace_parts(result, outline, rules.parts_in(outline))
+      and rules.are_short_enough(result, stitch_length)
+      and every stitch in result { stitch.outline == index }
+  }
 
-  var part = 0
+  if samples.is_empty() or samples[0].along != 0.0 { fail Fault.incomplete }
+  if samples[0].point != outline.corner(0) { fail Fault.off_the_line }
+
+  var stitches = List<Segment>(), part = 0
+  spec var part_start = 0
   for at in 1..samples.size {
+    invariant 0 <= part <= rules.parts_in(outline) and 0 <= part_start <= stitches.size
+    invariant part < rules.parts_in(outline) or part_start == stitches.size
+    invariant rules.trace_parts(stitches[..part_start], outline, part)
+    invariant rules.start_along(stitches[part_start..], outline, part)
+    invariant rules.needle_after(stitches[part_start..], outline, part) == samples[at - 1].point
+    invariant rules.are_short_enough(stitches, stitch_length)
+    invariant every stitch in stitches { stitch.outline == index }
+
     (from, to) = (samples[at - 1], samples[at])
     if part == outline.part_count() or not (from.along < to.along) { fail Fault.incomplete }
+    check_step(outline, part, from, to, stitch_length)
 
-    (start, end) = (from.along - F64(part), to.along - F64(part))
-    if end > 1.0 { fail Fault.skips_corner }
-    if not is_at(from.point, outline.at(part, start))
-        or not is_at(to.point, outline.at(part, end)) {
-      fail Fault.off_the_line
+    if from.point != to.point {
+      stitch = Segment { from: from.point, to: to.point, outline: index }
+      if leaves_a_straight_line(stitch, outline, part) { fail Fault.off_the_line }
+      stitches.push(stitch)
     }
 
-    if from.point.distance(to.point) > F64(stitch_length) + 2.0 * max_rounding {
-      fail Fault.too_long
+    if to.along - F64(part) == 1.0 {
+      if to.point != outline.corner(part + 1) { fail Fault.off_the_line }
+      prove rules.run_along(stitches[part_start..], outline, part)
+      part += 1
+      prove rules.trace_parts(stitches, outline, part)
+      spec part_start = stitches.size
     }
-
-    for step in 1..probe_count {
-      pen = outline.at(part, start + (end - start) * F64(step) / F64(probe_count))
-      if distance_to_stitch(pen, from.point, to.point) > max_bow + max_rounding {
-        fail Fault.cuts_a_bend
-      }
-    }
-
-    if end == 1.0 { part += 1 }
   }
 
   if part != outline.part_count() { fail Fault.incomplete }
-  if samples.all(each_sample => each_sample.point == samples[0].point) { fail Fault.too_small }
+  if stitches.is_empty() { fail Fault.too_small }
+  stitches
+}
+
+// Compares the step from one sample to the next with the pen's path between them.
+fn check_step(outline: Outline, part: Size, from: Sample, to: Sample, stitch_length: StitchLength) {
+  (start, end) = (from.along - F64(part), to.along - F64(part))
+  if end > 1.0 { fail Fault.skips_corner }
+  if not is_at(from.point, outline.at(part, start)) or not is_at(to.point, outline.at(part, end)) {
+    fail Fault.off_the_line
+  }
+
+  // This is in half micrometres, and allows `max_rounding` at each end.
+  longest = 2 * stitch_length + 3
+  if 4 * from.point.distance_squared(to.point) > longest * longest { fail Fault.too_long }
+
+  for step in 1..probe_count {
+    pen = outline.at(part, start + (end - start) * F64(step) / F64(probe_count))
+    if distance_to_stitch(pen, from.point, to.point) > max_bow + max_rounding {
+      fail Fault.cuts_a_bend
+    }
+  }
+}
+
+// `check_step` sees this too, but in floating point, which the proof can't follow.
+fn leaves_a_straight_line(stitch: Segment, outline: Outline, part: Size) -> Bool {
+  claim result == not rules.keeps_to(outline, part, stitch)
+
+  :lines(corners) = outline else return false
+  if corners[part] == corners[part + 1] { return true }
+  line = Segment { from: corners[part], to: corners[part + 1], outline: stitch.outline }
+  not line.holds(stitch.from) or not line.holds(stitch.to)
 }
 
 fn is_at(point: Point, pen: Vec2<F64>) -> Bool { (point.vector() - pen).length() <= max_rounding }

@@ -39,13 +39,74 @@ test "a sampler that goes wrong is caught" {
   }
 }
 
-expect check(lines([(0, 0), (2502, 0)]), [at(0, 0, 0.0), at(2502, 0, 1.0)], 2500) fails :too_long
+// What's wrong with these samples of an outline, at the usual stitch length.
+fn fault_in(outline: Outline, samples: [Sample]) -> Fault? {
+  _ = checked_stitches(outline, 0, samples, 2500) catch fault { return fault }
+  none
+}
 
-expect check(
-  circle(0, 0, 900),
-  [at(900, 0, 0.0), at(-900, 0, 0.5), at(900, 0, 1.0)],
-  2500,
-) fails :cuts_a_bend
+expect fault_in(lines([(0, 0), (2501, 0)]), [at(0, 0, 0.0), at(2501, 0, 1.0)]) is none
+expect fault_in(lines([(0, 0), (2502, 0)]), [at(0, 0, 0.0), at(2502, 0, 1.0)]) == :too_long
+
+expect fault_in(circle(0, 0, 900), [at(900, 0, 0.0), at(-900, 0, 0.5), at(900, 0, 1.0)])
+  == :cuts_a_bend
+
+// One stitch for a curve that bows by three quarters of this height.
+fn fault_in_arch(height: Int) -> Fault? {
+  fault_in(curves([(0, 0), (500, height), (1500, height), (2000, 0)]), [
+    at(0, 0, 0.0),
+    at(2000, 0, 1.0),
+  ])
+}
+
+test fault_in_arch {
+  66  => none
+  68  => :cuts_a_bend
+  -68 => :cuts_a_bend
+}
+
+// This curve stays on the stitch's line, but runs past its end and comes back.
+expect fault_in(curves([(0, 0), (3000, 0), (3000, 0), (2000, 0)]), [
+  at(0, 0, 0.0),
+  at(2000, 0, 1.0),
+]) == :cuts_a_bend
+
+// This one's second part is a loop, which the samples leave out.
+expect fault_in(curves([(0, 0), (0, 0), (900, 0), (900, 0), (2000, 0), (900, 900), (900, 0)]), [
+  at(0, 0, 0.0),
+  at(900, 0, 1.0),
+  at(900, 0, 2.0),
+]) == :cuts_a_bend
+
+test "any one point that's moved by 0.002 mm, lost or out of turn is caught" {
+  pairs = [
+    (0, 0),
+    (5000, -9000),
+    (15_000, -9000),
+    (20_000, 0),
+    (25_000, 9000),
+    (9000, 14_000),
+    (0, 20_000),
+  ]
+  outline = each(lines(pairs), curves(pairs), circle(-9_000_000, 9_000_000, 7000))
+  samples = OldRouter.sample(outline, 2500)
+  expect fault_in(outline, samples) is none
+
+  for index, good in samples {
+    (before, after) = (samples[..index], samples[index + 1..])
+    for (x, y) in [(2, 0), (-2, 0), (0, 2), (0, -2)] {
+      moved = at(good.point.x + x, good.point.y + y, good.along)
+      expect fault_in(outline, before + [moved] + after) == :off_the_line
+    }
+
+    if not after.is_empty() {
+      expect fault_in(outline, before + [after[0], good] + after[1..]) is not none
+    }
+
+    // The sampler is cautious on a curve, and may give it a point that isn't needed.
+    if outline is not :curves(_) { expect fault_in(outline, before + after) is not none }
+  }
+}
 
 // Few values make loops, cusps and curves that double back common.
 type Step = Int where -3 <= it <= 3

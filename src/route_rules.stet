@@ -2,6 +2,7 @@
 import ./contacts { Contact }
 import ./geometry { Point }
 import ./moves { Move }
+import ./sampling_rules
 import ./segment { Segment }
 import ./segment_rules { along, aside, is_on, length_squared }
 
@@ -144,5 +145,34 @@ pub proof fn every_touch_is_covered(moves: [Move], segments: [Segment], found: [
     segment_rules.touching_is_mutual(a, b)
     if first < second { prove contacts.is_not_missed(segments, found, first, second) }
     if second < first { prove contacts.is_not_missed(segments, found, second, first) }
+  }
+}
+
+// No stitch along a line is more than 0.002 mm longer than was asked for.
+pub spec fn has_no_long_stitch(moves: [Move], stitch_length: Int) -> Bool {
+  every move in moves {
+    if move.kind is :sew(_) | :retrace(_) {
+      length_squared(move.from, move.to) <= (stitch_length + 2) * (stitch_length + 2)
+    }
+  }
+}
+
+pub proof fn short_segments_make_short_stitches(
+  moves: [Move],
+  segments: [Segment],
+  stitch_length: Int,
+) {
+  require 100 <= stitch_length, sampling_rules.are_short_enough(segments, stitch_length)
+  require every move in moves { keeps_off_bare_fabric(move, segments) }
+  claim has_no_long_stitch(moves, stitch_length)
+
+  prove every move in moves {
+    if move.kind is :sew(_) | :retrace(_) {
+      length_squared(move.from, move.to) <= (stitch_length + 2) * (stitch_length + 2)
+    }
+  } by {
+    if move.kind is :sew(on) | :retrace(on) {
+      segment_rules.a_piece_is_barely_longer(segments[on], move.from, move.to)
+    }
   }
 }

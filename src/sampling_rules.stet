@@ -82,3 +82,91 @@ pub spec fn are_short_enough(segments: [Segment], stitch_length: Int) -> Bool {
       <= (2 * stitch_length + 3) * (2 * stitch_length + 3)
   }
 }
+
+// Some stitch that lies on the line passes over this place on it.
+pub spec fn is_stitched_over(line: Segment, place: Int, stitches: [Segment]) -> Bool {
+  any stitch in stitches {
+    is_on(line, stitch.from)
+      and is_on(line, stitch.to)
+      and along(line, stitch.from) <= place < along(line, stitch.to)
+  }
+}
+
+// No place on a straight line that was drawn is left without a stitch.
+pub proof fn no_straight_line_has_a_gap(
+  stitches: [Segment],
+  outline: Outline,
+  parts: Int,
+  part: Int,
+  line: Segment,
+  place: Int,
+) {
+  require trace_parts(stitches, outline, parts), 0 <= part < parts
+  require straight_line(outline, part) == line, 0 <= place < length_squared(line.from, line.to)
+  claim is_stitched_over(line, place, stitches)
+  decreases parts
+
+  prove every cut in 0..stitches.size + 1 {
+    if trace_parts(stitches[..cut], outline, parts - 1)
+        and run_along(stitches[cut..], outline, parts - 1) {
+      is_stitched_over(line, place, stitches)
+    }
+  } by {
+    if part < parts - 1 {
+      no_straight_line_has_a_gap(stitches[..cut], outline, parts - 1, part, line, place)
+    } else {
+      a_run_has_no_gap(stitches[cut..], outline, part, line, place, stitches.size - cut)
+    }
+  }
+}
+
+proof fn a_run_has_no_gap(
+  run: [Segment],
+  outline: Outline,
+  part: Int,
+  line: Segment,
+  place: Int,
+  count: Int,
+) {
+  require start_along(run, outline, part), straight_line(outline, part) == line
+  require 0 < count <= run.size, 0 <= place < along(line, run[count - 1].to)
+  claim is_stitched_over(line, place, run)
+  decreases count
+
+  if place < along(line, run[count - 1].from) {
+    a_run_has_no_gap(run, outline, part, line, place, count - 1)
+  }
+}
+
+// In an outline of straight lines, no stitch cuts a corner or leaves the lines in any other way.
+pub proof fn no_stitch_leaves_the_straight_lines(
+  stitches: [Segment],
+  outline: Outline,
+  parts: Int,
+  at: Int,
+) {
+  require outline is :lines(_), trace_parts(stitches, outline, parts), 0 <= at < stitches.size
+  claim is_on_a_drawn_line(stitches[at], outline)
+  decreases max(parts, 0)
+
+  prove every cut in 0..stitches.size + 1 {
+    if trace_parts(stitches[..cut], outline, parts - 1)
+        and run_along(stitches[cut..], outline, parts - 1) {
+      is_on_a_drawn_line(stitches[at], outline)
+    }
+  } by {
+    if at < cut {
+      no_stitch_leaves_the_straight_lines(stitches[..cut], outline, parts - 1, at)
+    } else {
+      prove keeps_to(outline, parts - 1, stitches[cut..][at - cut])
+    }
+  }
+}
+
+pub spec fn is_on_a_drawn_line(stitch: Segment, outline: Outline) -> Bool {
+  any part in 0..parts_in(outline) {
+    straight_line(outline, part) is some(line)
+      and is_on(line, stitch.from)
+      and is_on(line, stitch.to)
+  }
+}

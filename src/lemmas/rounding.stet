@@ -108,3 +108,19 @@ pub proof fn a_crossing_is_close(a: Segment, b: Segment, crossing: Point) {
   squares_keep_order(crossing.y * whole - y_at(b, on_b, whole), whole)
   any_place_will_do(b, on_b, whole, crossing)
 }
+
+// Two points on a segment are at most its length apart along it, and 2 micrometres across it.
+pub proof fn a_piece_is_barely_longer(segment: Segment, from: Point, to: Point) {
+  require is_on(segment, from), is_on(segment, to)
+
+  spec end = length_squared(segment.from, segment.to)
+  claim length_squared(from, to) <= end + 4
+
+  spec forward = along(segment, to) - along(segment, from)
+  spec sideways = aside(segment, to) - aside(segment, from)
+  prove end > 0
+  prove forward * forward + sideways * sideways == length_squared(from, to) * end
+  squares_keep_order(forward, end)
+  squares_keep_order(0, aside(segment, to) + aside(segment, from))
+  scaling_keeps_order(length_squared(from, to), end + 4, end)
+}

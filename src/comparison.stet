@@ -1,5 +1,6 @@
 // Measures both routes, and checks that they put the same length of thread on every outline.
 import ./design { Drawn }
+import ./segment_rules { length_squared }
 import ./strokes { Stroke }
 
 // Each stroke is rounded to this unit, so that a total doesn't depend on the order of its strokes.
@@ -17,9 +18,27 @@ pub data Usage {
   jumps: Thread = Thread {},
 }
 
+// The thread that a route puts on one outline, with jumps, links and retracing set aside.
+spec fn thread_on(outline: Int, route: [Stroke]) -> Int {
+  route.sum(stroke => if stroke.purpose is :sew(on) and on == outline {
+    length_of(stroke)
+  } else {
+    0
+  })
+}
+
+spec fn Usage.measures(self, route: [Stroke]) -> Bool {
+  @jumps.count == route.count(stroke => stroke.purpose is :jump)
+    and every outline, thread in @outlines { thread.length == thread_on(outline, route) }
+}
+
 fn Usage.of(route: [Stroke], outline_count: Size) -> Usage {
+  claim result.outlines.size == outline_count and result.measures(route)
+
   var usage = Usage { outlines: List.filled(outline_count, Thread {}) }
-  for stroke in route {
+  for at, stroke in route {
+    invariant usage.measures(route[..at])
+
     match stroke.purpose {
       :sew(outline) => usage.outlines[outline].add(stroke)
       :retrace(_) => usage.retracing.add(stroke)
@@ -33,7 +52,18 @@ fn Usage.of(route: [Stroke], outline_count: Size) -> Usage {
 
 fn Thread.add(edit self, stroke: Stroke) {
   @count += 1
-  @length += (stroke.from.distance(stroke.to) * 1000.0).round().to_int()
+  @length += length_of(stroke)
+}
+
+fn length_of(stroke: Stroke) -> Nanometres {
+  // It's the true length, to within a nanometre.
+  spec exact_square = 1_000_000 * length_squared(stroke.from, stroke.to)
+  claim 0 <= result
+    and (result - 1) * (result - 1) <= max(exact_square, 1)
+    and exact_square <= (result + 1) * (result + 1)
+  claim never panics
+
+  (stroke.from.distance(stroke.to) * 1000.0).round().to_int()
     else panic("a stroke is no longer than the fabric")
 }
 
@@ -50,20 +80,26 @@ fn Usage.total(self) -> Nanometres {
 pub type Comparison { pub readonly before: Usage, pub readonly after: Usage }
 pub data LengthsDiffer { outline: Size }
 
-pub fn Comparison.of(old_route: [Stroke], new_route: [Stroke], outline_count: Size) -> Comparison {
-  (before, after) = (Usage.of(old_route, outline_count), Usage.of(new_route, outline_count))
-  for outline in 0..outline_count {
-    if not agree(before.outlines[outline], after.outlines[outline]) {
-      fail LengthsDiffer { outline }
-    }
+// The routes' thread on this outline differs by at most 0.002 mm for each split.
+pub spec fn agree_on(outline: Int, old_route: [Stroke], new_route: [Stroke], splits: Int) -> Bool {
+  (thread_on(outline, new_route) - thread_on(outline, old_route)).abs() <= 2000 * splits
+}
+
+// `splits` has an item for each outline: how often the new route splits its stitches at a join.
+pub fn Comparison.of(old_route: [Stroke], new_route: [Stroke], splits: [Int]) -> Comparison {
+  claim succeeds
+    == every outline, count in splits { agree_on(outline, old_route, new_route, count) }
+  claim if succeeds {
+    result.before.measures(old_route) and result.after.measures(new_route)
+  }
+
+  (before, after) = (Usage.of(old_route, splits.size), Usage.of(new_route, splits.size))
+  for outline, count in splits {
+    difference = after.outlines[outline].length - before.outlines[outline].length
+    if difference.abs() > count * rounding_per_split { fail LengthsDiffer { outline } }
   }
 
   Comparison { before, after }
-}
-
-fn agree(before: Thread, after: Thread) -> Bool {
-  splits = after.count - before.count
-  (after.length - before.length).abs() <= splits * rounding_per_split
 }
 
 pub fn Comparison.summary(self) -> Text {

@@ -22,7 +22,7 @@ test "the report sets jumps, links and retracing apart from the outlines" {
     Drawn { line: 5, outline: lines([(500, 200), (500, 1200)]) },
   ]
 
-  expect Comparison.of(old_route, new_route, 2).report(drawing) == """
+  expect Comparison.of(old_route, new_route, [0, 0]).report(drawing) == """
                        Old route      New route
     Cuts                       1              0
     Stitches                   2              4
@@ -43,20 +43,27 @@ test "the report sets jumps, links and retracing apart from the outlines" {
 
 test "lengths may differ only by the rounding of a split" {
   old_route = through([(2000, 0, :sew(0))])
-  _ = Comparison.of(old_route, through([(700, 1, :sew(0)), (2000, 0, :sew(0))]), 1)
+  _ = Comparison.of(old_route, through([(700, 1, :sew(0)), (2000, 0, :sew(0))]), [1])
 
-  new_route = each(
-    through([]),
-    through([(1999, 0, :sew(0))]),
-    through([(2000, 0, :retrace(0))]),
-    through([(700, 0, :sew(0)), (2003, 0, :sew(0))]),
+  (new_route, splits) = each(
+    (through([]), 0),
+    (through([(1999, 0, :sew(0))]), 0),
+    (through([(2000, 0, :retrace(0))]), 0),
+    (through([(700, 0, :sew(0)), (2003, 0, :sew(0))]), 1),
   )
 
-  expect Comparison.of(old_route, new_route, 1) fails LengthsDiffer { outline: 0 }
+  expect Comparison.of(old_route, new_route, [splits]) fails LengthsDiffer { outline: 0 }
+}
+
+test "more stitches earn no allowance, and nor do another outline's splits" {
+  old_route = through([(2000, 0, :sew(0))])
+  new_route = through([(500, 0, :sew(0)), (1000, 0, :sew(0)), (2002, 0, :sew(0))])
+  expect Comparison.of(old_route, new_route, [1, 0]) succeeds
+  expect Comparison.of(old_route, new_route, [0, 9]) fails LengthsDiffer { outline: 0 }
 }
 
 test "thread on the wrong outline is caught, though the totals agree" {
   old_route = through([(900, 0, :sew(0)), (2000, 0, :sew(1))])
   new_route = through([(900, 0, :sew(1)), (2000, 0, :sew(0))])
-  expect Comparison.of(old_route, new_route, 2) fails LengthsDiffer { outline: 0 }
+  expect Comparison.of(old_route, new_route, [0, 0]) fails LengthsDiffer { outline: 0 }
 }

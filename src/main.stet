@@ -64,8 +64,9 @@ fn route_design(drawing: [Drawn], stitch_length: StitchLength) -> Output {
   }
 
   old_route = strokes.of_old(OldRouter.route(outlines, stitch_length))
-  new_route = strokes.of_new(Route.plan(segments))
-  compared = Comparison.of(old_route, new_route, outlines.size) catch e {
+  planned = Route.plan(segments)
+  new_route = strokes.of_new(planned)
+  compared = Comparison.of(old_route, new_route, planned.count_splits(outlines.size)) catch e {
     message = "the old and new routes put different lengths of thread on this outline"
     fail failure_at(drawing[e.outline].line, :failed_check, message)
   }

@@ -1,6 +1,6 @@
 // A route that keeps the rules. The graph, the retracing and the tour only propose one. It's
 // checked here, and the claims say that no Route can skip the checks.
-import ./contacts { Contact }
+import ./contacts { Contact, Spot }
 import ./coverage
 import ./moves { Move }
 import ./retracing
@@ -36,6 +36,66 @@ pub fn Route.plan(take segments: List<Segment>) -> Route {
 
   proof rules.every_touch_is_covered(proposed, segments, found)
   Route { segments, moves: proposed, found }
+}
+
+// How many times each outline's stitches are split at a join.
+pub fn Route.count_splits(self, outline_count: Size) -> List<Int> {
+  claim result.size == outline_count
+  claim every outline, count in result {
+    count == @splits().count(spot => @segments.get(spot.segment)?.outline == outline)
+  }
+
+  splits = @splits()
+  var counts = List.filled(outline_count, 0)
+  for at, spot in splits {
+    invariant every outline, count in counts {
+      count == splits[..at].count(done => @segments.get(done.segment)?.outline == outline)
+    }
+
+    counts[@segments[spot.segment].outline] += 1
+  }
+
+  counts
+}
+
+fn Route.splits(self) -> List<Spot> {
+  claim every spot: Spot {
+    result.count_of(spot) == Int(rules.is_split_at_a_join(spot, @moves, @segments, @found))
+  }
+
+  splits_at_joins(@moves, @segments, @found).keys()
+}
+
+fn splits_at_joins(moves: [Move], segments: [Segment], found: [Contact]) -> Set<Spot> {
+  claim every spot: Spot {
+    result.has(spot) == rules.is_split_at_a_join(spot, moves, segments, found)
+  }
+
+  var splits = Set<Spot>(), at_joins = Set<Spot>()
+  for at, move in moves {
+    invariant every spot: Spot {
+      splits.has(spot) == rules.is_split(spot, moves[..at], segments)
+    }
+
+    :sew(segment) = move.kind else continue
+    for point in [move.from, move.to] {
+      if point != segments[segment].from and point != segments[segment].to {
+        splits.add(Spot { segment, point })
+      }
+    }
+  }
+
+  for at, contact in found {
+    invariant every spot: Spot {
+      at_joins.has(spot) == rules.is_split_at_a_join(spot, moves, segments, found[..at])
+    }
+
+    for join in [contact.first, contact.second] {
+      if splits.has(join) { at_joins.add(join) }
+    }
+  }
+
+  at_joins
 }
 
 fn broken_rule(moves: [Move], segments: [Segment], found: [Contact]) -> Rule? {

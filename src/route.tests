@@ -102,3 +102,18 @@ test "a route is found for every pair of stitches in a square of 3 micrometres" 
     }
   }
 }
+
+test "a split counts only where a first pass starts or ends at a join" {
+  // The bar's middle is a join, but the route goes straight on through it, and turns on the way
+  // back.
+  bar = stitch((0, 0), (2500, 0))
+  expect Route.plan([bar, stitch((500, 0), (500, 900), outline: 1)]).count_splits(2) == [0, 0]
+
+  // Here it leaves the bar to go round a loop.
+  corners = [(1200, 0), (2200, 2000), (200, 2000), (1200, 0)]
+  triangle = List.filled_by(3, at => stitch(corners[at], corners[at + 1], outline: 1))
+  expect Route.plan([bar] + triangle).count_splits(2) == [1, 0]
+
+  halves = [move((0, 0), (1200, 0), :sew(0)), move((1200, 0), (2500, 0), :sew(0))]
+  expect splits_at_joins(halves, [bar], []).is_empty()
+}

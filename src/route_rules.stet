@@ -1,5 +1,5 @@
 // The rules that a route has to keep, as claims use them. They share no code with the checks.
-import ./contacts { Contact }
+import ./contacts { Contact, Spot }
 import ./geometry { Point }
 import ./moves { Move }
 import ./sampling_rules
@@ -175,4 +175,25 @@ pub proof fn short_segments_make_short_stitches(
       segment_rules.a_piece_is_barely_longer(segments[on], move.from, move.to)
     }
   }
+}
+
+// The spot is a join partway along a segment, and a first pass over that segment starts or ends
+// there.
+pub spec fn is_split_at_a_join(
+  spot: Spot,
+  moves: [Move],
+  segments: [Segment],
+  found: [Contact],
+) -> Bool {
+  is_split(spot, moves, segments)
+    and any contact in found { contact.first == spot or contact.second == spot }
+}
+
+pub spec fn is_split(spot: Spot, moves: [Move], segments: [Segment]) -> Bool {
+  segments.get(spot.segment) is some(segment)
+    and spot.point != segment.from
+    and spot.point != segment.to
+    and any move in moves {
+      move.kind == :sew(spot.segment) and (move.from == spot.point or move.to == spot.point)
+    }
 }

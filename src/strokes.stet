@@ -9,6 +9,17 @@ pub data Stroke { from: Point, to: Point, purpose: Purpose }
 
 // The first move only brings the needle to its starting point, so it uses no thread.
 pub fn of_old(moves: [OldMove]) -> List<Stroke> {
+  claim result.size == max(moves.size - 1, 0)
+  claim every at, stroke in result {
+    stroke.from == moves[at].to
+      and stroke.to == moves[at + 1].to
+      and if moves[at + 1].is_jump {
+        stroke.purpose is :jump
+      } else {
+        stroke.purpose == :sew(moves[at + 1].outline)
+      }
+  }
+
   var strokes = List<Stroke>()
   for at in 1..moves.size {
     move = moves[at]
@@ -19,7 +30,22 @@ pub fn of_old(moves: [OldMove]) -> List<Stroke> {
   strokes
 }
 
+// There's a stroke for each move, in order, with the same ends and kind, on its segment's outline.
+pub spec fn pass_on(strokes: [Stroke], planned: Route) -> Bool {
+  strokes.size == planned.moves.size and every at, move in planned.moves {
+    strokes[at].from == move.from and strokes[at].to == move.to and match strokes[at].purpose {
+      :sew(outline) => move.kind is :sew(on) and planned.segments.get(on)?.outline == outline
+      :retrace(outline) =>
+        move.kind is :retrace(on) and planned.segments.get(on)?.outline == outline
+      :link => move.kind is :link(_, _)
+      :jump => move.kind is :jump
+    }
+  }
+}
+
 pub fn of_new(planned: Route) -> List<Stroke> {
+  claim pass_on(result, planned)
+
   planned.moves.map(move => {
     purpose: Purpose = match move.kind {
       :sew(segment) => :sew(planned.segments[segment].outline)

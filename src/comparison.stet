@@ -80,15 +80,16 @@ fn Usage.total(self) -> Nanometres {
 pub type Comparison { pub readonly before: Usage, pub readonly after: Usage }
 pub data LengthsDiffer { outline: Size }
 
-// The routes' thread on this outline differs by at most 0.002 mm for each split.
-pub spec fn agree_on(outline: Int, old_route: [Stroke], new_route: [Stroke], splits: Int) -> Bool {
-  (thread_on(outline, new_route) - thread_on(outline, old_route)).abs() <= 2000 * splits
+// On each outline, the routes' thread differs by at most 0.002 mm for each split.
+pub spec fn agree(old_route: [Stroke], new_route: [Stroke], splits: [Int]) -> Bool {
+  every outline, count in splits {
+    (thread_on(outline, new_route) - thread_on(outline, old_route)).abs() <= 2000 * count
+  }
 }
 
 // `splits` has an item for each outline: how often the new route splits its stitches at a join.
 pub fn Comparison.of(old_route: [Stroke], new_route: [Stroke], splits: [Int]) -> Comparison {
-  claim succeeds
-    == every outline, count in splits { agree_on(outline, old_route, new_route, count) }
+  claim succeeds == agree(old_route, new_route, splits)
   claim if succeeds {
     result.before.measures(old_route) and result.after.measures(new_route)
   }

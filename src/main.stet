@@ -8,9 +8,14 @@ import ./geometry { Millimetres }
 import ./old_router { OldRouter, StitchLength }
 import ./preview
 import ./route { Route }
+import ./route_rules
 import ./sampling
+import ./sampling_rules
 import ./stitch_list
 import ./strokes
+
+// So the claims on `run` cover all that the program saves.
+claim never uses files except [files.read, run]
 
 // Routes a line embroidery design with few thread cuts, and writes stitches.csv, preview.svg and
 // comparison.txt to FOLDER.
@@ -42,6 +47,12 @@ fn failure_at(line: Size, trouble: Trouble, message: Str) -> Failure {
 data Output { summary: Text, files: List<(Text, Text)> }
 
 fn read_design(file: Path) -> List<Drawn> {
+  claim if succeeds {
+    any io.read_text(from, _) returned text {
+      from == file and design.parse(text) returns drawn and drawn == result
+    }
+  }
+
   text = io.read_text(file) catch e { fail Failure { trouble: :cannot_start, message: "{e}" } }
 
   drawing = design.parse(text) catch e { fail failure_at(e.line, :bad_design, e.mistake.message) }
@@ -57,6 +68,31 @@ fn route_design(drawing: [Drawn], stitch_length: StitchLength) -> Output {
     sampling.sample returned _ and Route.plan returned _ and Comparison.of returned _
   }
 
+  // The stitch list is that of a Route, whose stitches follow the drawing.
+  claim if succeeds {
+    last strokes.of_new(checked) returned listed
+      and result.files.map(file => file.0) == ["stitches.csv", "preview.svg", "comparison.txt"]
+      and result.files[0].1 == stitch_list.listing(listed, drawing)
+      and strokes.pass_on(listed, checked)
+      and sampling_rules.follow_the_drawing(checked.segments, drawing.map(drawn => drawn.outline))
+      and route_rules.has_no_long_stitch(checked.moves, stitch_length)
+  }
+
+  // Its lengths agree with the old route for the same drawing.
+  claim before OldRouter.route(given, length) {
+    given == drawing.map(drawn => drawn.outline) and length == stitch_length
+  }
+
+  claim before strokes.of_old(old_moves) {
+    last OldRouter.route returned answer and answer == old_moves
+  }
+
+  claim if succeeds {
+    last strokes.of_new(checked) returned listed
+      and last strokes.of_old returned old_strokes
+      and comparison.agree(old_strokes, listed, checked.count_splits(drawing.size))
+  }
+
   outlines = drawing.map(drawn => drawn.outline)
   segments = sampling.sample(outlines, stitch_length) catch e {
     trouble: Trouble = if e.fault is :too_small { :bad_design } else { :failed_check }
@@ -65,6 +101,9 @@ fn route_design(drawing: [Drawn], stitch_length: StitchLength) -> Output {
 
   old_route = strokes.of_old(OldRouter.route(outlines, stitch_length))
   planned = Route.plan(segments)
+  proof route_rules.short_segments_make_short_stitches(
+    planned.moves, planned.segments, stitch_length,
+  )
   new_route = strokes.of_new(planned)
   compared = Comparison.of(old_route, new_route, planned.count_splits(outlines.size)) catch e {
     message = "the old and new routes put different lengths of thread on this outline"
@@ -81,22 +120,48 @@ fn route_design(drawing: [Drawn], stitch_length: StitchLength) -> Output {
   }
 }
 
+fn place_of(name: Str, options: Options) -> Path { "{options.folder.path()}/{name}" }
+
 fn write(output: Output, options: Options) {
-  folder = options.folder.path()
-  io.make_folders(folder)
+  claim if succeeds {
+    every (name, contents) in output.files {
+      any io.save(path, saved, _) returned _ {
+        path == place_of(name, options) and saved == contents.bytes
+      }
+    }
+  }
+
+  io.make_folders(options.folder.path())
   for (name, _) in output.files {
-    if io.is_same_file(options.design.path(), "{folder}/{name}") {
+    if io.is_same_file(options.design.path(), place_of(name, options)) {
       fail Failure { trouble: :cannot_start, message: "writing {name} would replace the design" }
     }
   }
 
-  for (name, contents) in output.files { io.save("{folder}/{name}", contents) }
+  for (name, contents) in output.files { io.save(place_of(name, options), contents) }
   io.with_stdout(add => add(output.summary))
 }
 
 fn run(options: Options) {
-  // Nothing is written until every check has passed.
-  claim before io.save(_, _) { route_design returned _ }
+  // Nothing is saved but the files that passed every check, each under its own name, for this
+  // design and this stitch length.
+  claim before io.save(path, saved) {
+    any read_design(file) returned drawing {
+      any route_design(routed, stitch_length) returned output {
+        file == options.design.path()
+          and routed == drawing
+          and stitch_length == options.stitch_length.units
+          and any (name, contents) in output.files {
+            path == place_of(name, options) and saved == contents.bytes
+          }
+      }
+    }
+  }
+
+  claim never uses files except [files.read, io.make_folders, io.save]
+  claim if succeeds {
+    last route_design returned made and write(made, options) returned _
+  }
 
   output = route_design(read_design(options.design.path()), options.stitch_length.units)
   write(output, options) catch io.Error(e) {

@@ -109,6 +109,24 @@ test "a wrong answer from the old module stops the run" {
   }
 }
 
+test "it then exits with 4, and leaves an earlier stitch list alone" with scenarios {
+  with_tool(() => {
+    expect run_command("design out").exit_code == 0
+    earlier = read_file("out/stitches.csv")
+
+    write_file("design", "line 0,0 2,0")
+    if each(true, false) {
+      OldRouter.sample.answer_next([])
+    } else {
+      OldRouter.route.answer_next([])
+    }
+
+    outcome = run_command("design out")
+    expect outcome.exit_code == 4 and outcome.stdout == ""
+    expect read_file("out/stitches.csv") == earlier
+  })
+}
+
 // Routes the doodles, and judges the stitch list that comes out by each of the spec's rules.
 fn try_design(all_doodles: [Doodle], stitch_length: StitchLength) {
   doodles = all_doodles.filter(doodle => doodle.is_visible())

@@ -6,13 +6,14 @@ import ./comparison { Comparison }
 import ./design { Drawn }
 import ./geometry { Millimetres }
 import ./old_router { OldRouter, StitchLength }
+import ./outline { Outline }
 import ./preview
 import ./route { Route }
 import ./route_rules
 import ./sampling
 import ./sampling_rules
 import ./stitch_list
-import ./strokes
+import ./strokes { Stroke }
 
 // So the claims on `run` cover all that the program saves.
 claim never uses files except [files.read, run]
@@ -99,7 +100,7 @@ fn route_design(drawing: [Drawn], stitch_length: StitchLength) -> Output {
     fail failure_at(drawing[e.outline].line, trouble, e.fault.message)
   }
 
-  old_route = strokes.of_old(OldRouter.route(outlines, stitch_length))
+  old_route = route_the_old_way(outlines, stitch_length)
   planned = Route.plan(segments)
   proof route_rules.short_segments_make_short_stitches(
     planned.moves, planned.segments, stitch_length,
@@ -118,6 +119,16 @@ fn route_design(drawing: [Drawn], stitch_length: StitchLength) -> Output {
       ("comparison.txt", compared.report(drawing)),
     ],
   }
+}
+
+fn route_the_old_way(outlines: [Outline], stitch_length: StitchLength) -> List<Stroke> {
+  moves = OldRouter.route(outlines, stitch_length)
+  if moves.any(move => move.outline >= outlines.size) {
+    message = "the old route sews an outline that isn't in the design"
+    fail Failure { trouble: :failed_check, message }
+  }
+
+  strokes.of_old(moves)
 }
 
 fn place_of(name: Str, options: Options) -> Path { "{options.folder.path()}/{name}" }

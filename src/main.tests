@@ -127,6 +127,15 @@ test "it then exits with 4, and leaves an earlier stitch list alone" with scenar
   })
 }
 
+test "an old route that sews an outline which wasn't drawn is refused" {
+  outlines = [sketch.lines([(0, 0), (2000, 0)]), sketch.lines([(2000, 0), (2000, 900)])]
+  OldRouter.route.answer_next(OldRouter.route(outlines, 2500))
+  expect route_design(design.parse("line 0,0 2,0"), 2500) fails Failure {
+    trouble: :failed_check,
+    message: "the old route sews an outline that isn't in the design",
+  }
+}
+
 // Routes the doodles, and judges the stitch list that comes out by each of the spec's rules.
 fn try_design(all_doodles: [Doodle], stitch_length: StitchLength) {
   doodles = all_doodles.filter(doodle => doodle.is_visible())

@@ -2,7 +2,9 @@
 import graph { Network, UnionFind }
 import ./contacts { Contact }
 import ./geometry { Point }
+import ./route_rules { lies_on }
 import ./segment { Segment }
+import ./segment_rules { length_squared }
 
 pub type EdgeKind =
   | piece(Size)       // all or part of this segment
@@ -19,10 +21,25 @@ pub type StitchGraph {
   pub readonly shapes: List<List<Int>>,  // the nodes of each connected shape, in the order drawn
 }
 
+// A stitch along any of these edges would pass the route's check for bare fabric.
+spec fn keep_to_the_lines(edges: [Edge], points: [Point], segments: [Segment]) -> Bool {
+  every edge in edges {
+    points.get(edge.from) is some(from) and points.get(edge.to) is some(to) and match edge.kind {
+      :piece(on) => lies_on(from, segments, on) and lies_on(to, segments, on)
+      :link(first, second) => lies_on(from, segments, first)
+        and lies_on(to, segments, second)
+        and length_squared(from, to) <= 300 * 300
+    }
+  }
+}
+
 pub fn StitchGraph.new(segments: [Segment], found: [Contact]) -> StitchGraph {
+  proved require every contact in found { contact.is_real(segments) }
+  claim keep_to_the_lines(result.edges, result.points, segments)
+
   var builder = Builder {}
   builder.add_pieces(segments, found)
-  builder.add_links(found)
+  builder.add_links(proof_only(segments), found)
 
   network = Network.undirected(builder.nodes.size, builder.edges.map(edge => (edge.from, edge.to)))
     else panic("the graph has more than 2^30 nodes or edges")
@@ -39,15 +56,35 @@ type Builder {
   edges: List<Edge> = [],
   joined: UnionFind = UnionFind.new(),
 }
+  claim every node, entry in @nodes.entry_list() { entry.value == node }
+
+spec fn Builder.points(self) -> [Point] { @nodes.entry_list().map(entry => entry.key) }
+
+spec fn Builder.is_sound(self, segments: [Segment]) -> Bool {
+  keep_to_the_lines(@edges, @points(), segments)
+}
 
 fn Builder.node(edit self, point: Point) -> Size {
+  claim @points().get(result) == point and (old self).points().is_prefix_of(@points())
+
   next = @nodes.size
   @nodes.get_or_insert(point, next)
 }
 
+spec fn are_on_their_segments(splits: [List<Point>], segments: [Segment]) -> Bool {
+  every index, stops in splits {
+    every point in stops { lies_on(point, segments, index) }
+  }
+}
+
 fn Builder.add_pieces(edit self, segments: [Segment], found: [Contact]) {
+  proved require @is_sound(segments), every contact in found { contact.is_real(segments) }
+  claim @is_sound(segments)
+
   var splits = List.filled(segments.size, List<Point>())
   for contact in found {
+    invariant are_on_their_segments(splits, segments)
+
     for spot in [contact.first, contact.second] {
       segment = segments[spot.segment]
       if spot.point != segment.from and spot.point != segment.to {
@@ -57,6 +94,8 @@ fn Builder.add_pieces(edit self, segments: [Segment], found: [Contact]) {
   }
 
   for index, segment in segments {
+    invariant @is_sound(segments) and are_on_their_segments(splits, segments)
+
     edit stops = splits[index]
     stops.sort_by(point => (segment.position(point), point.x, point.y))
     stops.dedup()
@@ -64,6 +103,9 @@ fn Builder.add_pieces(edit self, segments: [Segment], found: [Contact]) {
 
     var from = @node(segment.from)
     for point in stops {
+      invariant @is_sound(segments)
+      invariant @points().get(from) is some(start) and lies_on(start, segments, index)
+
       to = @node(point)
       @edges.push(Edge { from, to, kind: :piece(index), is_needed: true })
       _ = @joined.union(from, to)
@@ -73,10 +115,15 @@ fn Builder.add_pieces(edit self, segments: [Segment], found: [Contact]) {
 }
 
 // The narrowest gaps come first, so those are the ones that a shape is held together by.
-fn Builder.add_links(edit self, found: [Contact]) {
+fn Builder.add_links(edit self, segments: ProofOnly<List<Segment>>, found: [Contact]) {
+  proved require @is_sound(segments), every contact in found { contact.is_real(segments) }
+  claim @is_sound(segments)
+
   var gaps = found.filter(contact => contact.first.point != contact.second.point)
   gaps.sort_by_int(gap => gap.first.point.distance_squared(gap.second.point))
   for gap in gaps {
+    invariant @is_sound(segments)
+
     (from, to) = (@node(gap.first.point), @node(gap.second.point))
     is_needed = @joined.union(from, to)
     @edges.push(Edge { from, to, kind: :link(gap.first.segment, gap.second.segment), is_needed })

@@ -17,9 +17,24 @@ pub table Mistake   | message: Str {
 
 pub data BadLine { line: Size, mistake: Mistake }
 
+// The numbers of the lines that have more than a comment.
+spec fn drawing_lines(lines: [Str]) -> [Int] {
+  last = lines.last() else return []
+  earlier = drawing_lines(lines[..lines.size - 1])
+  if last.cut('#').0.word_list().is_empty() { earlier } else { earlier + [lines.size] }
+}
+
 pub fn parse(text: Str) -> List<Drawn> {
+  // No line is skipped, read twice or given another's number.
+  claim if succeeds {
+    result.map(drawn => Int(drawn.line)) == drawing_lines(text.trim_prefix("\u{feff}").lines())
+  }
+
+  lines = text.trim_prefix("\u{feff}").lines()
   var design = List<Drawn>()
-  for index, content in text.trim_prefix("\u{feff}").lines() {
+  for index, content in lines {
+    invariant design.map(drawn => Int(drawn.line)) == drawing_lines(lines[..index])
+
     (before_comment, _) = content.cut('#')
     words = before_comment.words().list()
     if words.is_empty() { continue }

@@ -24,6 +24,19 @@ expect parse("\u{feff}line\t0,0 1,0\r\n")[0].outline == lines([(0, 0), (1000, 0)
 expect parse("line 0.00049,0.00051 -10000,1e4")[0].outline
   == lines([(0, 1), (-10_000_000, 10_000_000)])
 
+test "every point is read exactly, anywhere on the fabric" (
+  start: Point,
+  bends: [[Point; 3]],
+  last: [Point; 3],
+) {
+  var points: List<Point> = [start]
+  for bend in bends + [last] { points.extend(bend) }
+
+  words = points.map(it => "{geometry.millimetres(it.x)},{geometry.millimetres(it.y)}").join(" ")
+  expect parse("line {words}\npolygon {words}\ncurve {words}").map(drawn => drawn.outline)
+    == [:lines(points), :lines(points + [start]), :curves(points)]
+}
+
 test "a mistake is reported with its line" {
   (text, mistake) = each(
     ("square 0,0", Mistake.unknown_kind),

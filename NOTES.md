@@ -26,6 +26,7 @@
 - When retracing is chosen, a link counts as 0.5 mm longer than it is, to favor staying on the lines.
 - Each jump counts as one cut and as its own length of thread. The first thread and the last aren't
   counted. The old route doesn't jump if an outline starts exactly where the last one ended.
+- A line of the design ends at LF, CR LF or a lone CR.
 - Coordinates are rounded to 0.001 mm. A design with no outlines is refused, and so is one with an
   outline that's too small to make a stitch.
 - The output folder is made if it's missing, and its three files are replaced one at a time. A run

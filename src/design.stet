@@ -27,10 +27,11 @@ spec fn drawing_lines(lines: [Str]) -> [Int] {
 pub fn parse(text: Str) -> List<Drawn> {
   // No line is skipped, read twice or given another's number.
   claim if succeeds {
-    result.map(drawn => Int(drawn.line)) == drawing_lines(text.trim_prefix("\u{feff}").lines())
+    result.map(drawn => Int(drawn.line)) == drawing_lines(with_plain_line_ends(text).lines())
   }
 
-  lines = text.trim_prefix("\u{feff}").lines()
+  plain = with_plain_line_ends(text)
+  lines = plain.lines()
   var design = List<Drawn>()
   for index, content in lines {
     invariant design.map(drawn => Int(drawn.line)) == drawing_lines(lines[..index])
@@ -45,6 +46,11 @@ pub fn parse(text: Str) -> List<Drawn> {
   }
 
   design
+}
+
+// A lone CR has to end a line too, or a comment would hide the outlines that follow it.
+fn with_plain_line_ends(text: Str) -> Text {
+  text.trim_prefix("\u{feff}").replace("\r\n", "\n").replace("\r", "\n")
 }
 
 fn parse_outline(kind: Str, words: [Str]) -> Outline {

@@ -24,6 +24,14 @@ expect parse("\u{feff}line\t0,0 1,0\r\n")[0].outline == lines([(0, 0), (1000, 0)
 expect parse("line 0.00049,0.00051 -10000,1e4")[0].outline
   == lines([(0, 1), (-10_000_000, 10_000_000)])
 
+test "a comment stops at any kind of line end" {
+  end = each("\n", "\r\n", "\r")
+  expect parse("line 0,0 9,0  # A bar.{end}{end}circle 5,6 1{end}") == [
+    Drawn { line: 1, outline: lines([(0, 0), (9000, 0)]) },
+    Drawn { line: 3, outline: circle(5000, 6000, 1000) },
+  ]
+}
+
 test "every point is read exactly, anywhere on the fabric" (
   start: Point,
   bends: [[Point; 3]],

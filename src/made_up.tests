@@ -1,6 +1,7 @@
 // Makes up designs, and judges a stitch list by the spec's rules, as an embroiderer would with the
 // drawing and a ruler. It knows nothing of segments, contacts or the graph.
 import math { tau }
+import random
 import ./geometry { Point }
 import ./ruler
 import ./sketch { point }
@@ -16,51 +17,81 @@ pub type Doodle =
   | circle(Dot, Place)
   | curve(Dot, Dot, Dot, Dot)
 
-fn Dot.point(self) -> Point { point(@column * 2000 + @nudge, @row * 2000 + @nudge / 3) }
+pub fn Doodle.random(edit rng: random.Rng) -> Doodle {
+  dots = List.filled_by(4, _ => Dot {
+    column: rng.below(7),
+    row: rng.below(7),
+    nudge: rng.below(2) * rng.below(401),
+  })
 
-fn Dot.text(self) -> Text { "{F64(@point().x) / 1000.0},{F64(@point().y) / 1000.0}" }
-
-fn radius_of(size: Place) -> Int { 400 + size * 800 }
-
-// An outline that goes nowhere is refused, which main.tests covers.
-pub fn Doodle.is_visible(self) -> Bool {
-  pen = @pen()
-  pen.any(place => ruler.distance(place, pen[0]) > 60.0)
-}
-
-pub fn Doodle.text(self) -> Text {
-  match self {
-    :line(a, b) => "line {a.text()} {b.text()}"
-    :triangle(a, b, c) => "polygon {a.text()} {b.text()} {c.text()}"
-    :circle(center, size) => "circle {center.text()} {F64(radius_of(size)) / 1000.0}"
-    :curve(a, b, c, d) => "curve {a.text()} {b.text()} {c.text()} {d.text()}"
+  match rng.below(5) {
+    0 => :triangle(dots[0], dots[1], dots[2])
+    1 => :circle(dots[0], dots[1].row)
+    2 => :curve(dots[0], dots[1], dots[2], dots[3])
+    else => :line(dots[0], dots[1])
   }
 }
 
-// Places along the drawn line, close enough that joining them strays under 0.01 mm.
-fn Doodle.pen(self) -> List<Point> {
-  match self {
-    :line(a, b) => bezier([a, b], 20)
-    :triangle(a, b, c) => bezier([a, b], 20) + bezier([b, c], 20) + bezier([c, a], 20)
-    :curve(a, b, c, d) => bezier([a, b, c, d], 60)
-    :circle(center, size) => List.filled_by(61, step => {
-      (angle, radius) = (tau * F64(step) / 60.0, F64(radius_of(size)))
-      point(
-        center.point().x + whole(radius * angle.cos()),
-        center.point().y + whole(radius * angle.sin()),
-      )
-    })
+// Where the places are on the fabric. At a scale of 1 they're 2 mm apart, and doodles stay within
+// 12 mm of the center.
+pub data Hoop { center: Point = Point { x: 6000, y: 6000 }, scale: Size = 1 }
+
+// A hoop of this scale that's often against an edge of the fabric.
+pub fn Hoop.random(edit rng: random.Rng, scale: Size) -> Hoop {
+  edge = geometry.max_coordinate - 12_000 * scale
+  center = List.filled_by(2, _ => [-edge, 0, edge, rng.below(2 * edge) - edge][rng.below(4)])
+  Hoop { center: point(center[0], center[1]), scale }
+}
+
+fn Hoop.point(self, dot: Dot) -> Point {
+  point(
+    @center.x + (dot.column - 3) * 2000 * @scale + dot.nudge,
+    @center.y + (dot.row - 3) * 2000 * @scale + dot.nudge / 3,
+  )
+}
+
+fn Hoop.words(self, dots: [Dot]) -> Text {
+  dots.map(dot => "{F64(@point(dot).x) / 1000.0},{F64(@point(dot).y) / 1000.0}").join(" ")
+}
+
+// A doodle's line in the design, and places along it, close enough that joining them strays under
+// 0.01 mm.
+pub data Figure { text: Text, pen: List<Point> }
+
+// An outline that goes nowhere is refused, which main.tests covers.
+pub fn Figure.is_visible(self) -> Bool { @pen.any(place => ruler.distance(place, @pen[0]) > 60.0) }
+
+pub fn Hoop.draw(self, doodle: Doodle) -> Figure {
+  detail = (@scale - 1).isqrt() + 1
+  (straight, bent) = (20 * detail, 60 * detail)
+  match doodle {
+    :line(a, b) => Figure { text: "line {@words([a, b])}", pen: @bezier([a, b], straight) }
+    :triangle(a, b, c) => Figure {
+      text: "polygon {@words([a, b, c])}",
+      pen: [[a, b], [b, c], [c, a]].flat_map(side => @bezier(side, straight)),
+    }
+    :curve(a, b, c, d) => Figure {
+      text: "curve {@words([a, b, c, d])}",
+      pen: @bezier([a, b, c, d], bent),
+    }
+    :circle(dot, size) => {
+      (center, radius) = (@point(dot), F64(400 + size * 800 * @scale))
+      pen = List.filled_by(bent + 1, step => {
+        angle = tau * F64(step) / F64(bent)
+        point(center.x + whole(radius * angle.cos()), center.y + whole(radius * angle.sin()))
+      })
+
+      Figure { text: "circle {@words([dot])} {radius / 1000.0}", pen }
+    }
   }
 }
 
 // A Bézier curve of any degree, so two dots give a straight line.
-fn bezier(dots: [Dot], steps: Size) -> List<Point> {
+fn Hoop.bezier(self, dots: [Dot], steps: Size) -> List<Point> {
+  (xs, ys) = (dots.map(dot => F64(@point(dot).x)), dots.map(dot => F64(@point(dot).y)))
   List.filled_by(steps + 1, step => {
     t = F64(step) / F64(steps)
-    point(
-      blend(dots.map(dot => F64(dot.point().x)), t),
-      blend(dots.map(dot => F64(dot.point().y)), t),
-    )
+    point(blend(xs, t), blend(ys, t))
   })
 }
 
@@ -80,8 +111,29 @@ fn joined(places: [Point]) -> List<Line> {
 // The sampler may cut a bend by 0.05 mm, and the pen by 0.01 mm.
 const stray = 62.0
 
-fn is_near(place: Point, lines: [Line]) -> Bool {
-  lines.any(line => ruler.distance_to_line(place, line) <= stray)
+// Each search spreads out from the line that the last one found, which keeps long outlines quick.
+fn are_near(places: [Point], lines: [Line], limit: F64 = stray) -> Bool {
+  var last = 0
+  for place in places {
+    last = find_near(place, lines, last, limit) else return false
+  }
+
+  true
+}
+
+fn find_near(place: Point, lines: [Line], start: Int, limit: F64) -> Int? {
+  for away in 0..lines.size {
+    for at in [start + away, start - away - 1] {
+      if lines.get(at) is some(line) and ruler.distance_to_line(place, line) <= limit { return at }
+    }
+  }
+
+  none
+}
+
+fn ends_and_middle(line: Line) -> List<Point> {
+  (from, to) = line
+  [from, point((from.x + to.x) / 2, (from.y + to.y) / 2), to]
 }
 
 // A row of the stitch list. `run` counts the cuts so far.
@@ -114,34 +166,39 @@ pub fn first_passes(rows: [Row], outline: Int) -> List<Line> {
   rows.filter(row => row.action == "sew" and row.outline == outline).map(row => row.line)
 }
 
-pub fn is_every_line_sewn(doodles: [Doodle], rows: [Row]) -> Bool {
-  for outline, doodle in doodles {
-    sewn = first_passes(rows, outline)
-    if not doodle.pen().all(place => is_near(place, sewn)) { return false }
+pub fn is_every_line_sewn(figures: [Figure], rows: [Row]) -> Bool {
+  for outline, figure in figures {
+    if not are_near(figure.pen, first_passes(rows, outline)) { return false }
   }
 
   true
 }
 
-pub fn is_bare_fabric_left_bare(doodles: [Doodle], rows: [Row]) -> Bool {
-  drawn = doodles.map(doodle => joined(doodle.pen()))
-  rows.all(row => {
+pub fn is_bare_fabric_left_bare(figures: [Figure], rows: [Row]) -> Bool {
+  drawn = figures.map(figure => joined(figure.pen))
+  var stitched = List.filled(figures.size, List<Point>())
+  for row in rows {
     (from, to) = row.line
-    middle = point((from.x + to.x) / 2, (from.y + to.y) / 2)
     if row.outline is some(outline) {
-      [from, middle, to].all(place => is_near(place, drawn[outline]))
+      stitched[outline].append(ends_and_middle(row.line))
     } else if row.action == "link" {
-      ruler.distance(from, to) <= 300.0
-        and [from, to].all(place => drawn.any(lines => is_near(place, lines)))
-    } else {
-      row.action == "start" or row.action == "jump"
+      if ruler.distance(from, to) > 300.0 { return false }
+      if not [from, to].all(place => drawn.any(lines => are_near([place], lines))) { return false }
+    } else if row.action != "start" and row.action != "jump" {
+      return false
     }
-  })
+  }
+
+  for outline, places in stitched {
+    if not are_near(places, drawn[outline]) { return false }
+  }
+
+  true
 }
 
-pub fn are_touching_lines_uncut(doodles: [Doodle], rows: [Row]) -> Bool {
-  drawn = doodles.map(doodle => joined(doodle.pen()))
-  for first in 0..doodles.size {
+pub fn are_touching_lines_uncut(figures: [Figure], rows: [Row]) -> Bool {
+  drawn = figures.map(figure => joined(figure.pen))
+  for first in 0..figures.size {
     for second in 0..=first {
       both = rows.filter(row => row.outline == first or row.outline == second)
       if both.all(row => row.run == both[0].run) { continue }

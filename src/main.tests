@@ -1,7 +1,7 @@
 // These tests run the real main on a simulated machine.
 import random
 import server/scenarios { CommandResult, read_file, run_command, write_file }
-import ./made_up { Doodle, Dot }
+import ./made_up { Doodle, Hoop }
 import ./ruler
 import ./sketch
 
@@ -137,20 +137,20 @@ test "an old route that sews an outline which wasn't drawn is refused" {
 }
 
 // Routes the doodles, and judges the stitch list that comes out by each of the spec's rules.
-fn try_design(all_doodles: [Doodle], stitch_length: StitchLength) {
-  doodles = all_doodles.filter(doodle => doodle.is_visible())
-  if doodles.is_empty() { return }
+fn try_design(doodles: [Doodle], stitch_length: StitchLength, hoop: Hoop = Hoop {}) {
+  figures = doodles.map(doodle => hoop.draw(doodle)).filter(figure => figure.is_visible())
+  if figures.is_empty() { return }
 
-  drawing = design.parse(doodles.map(doodle => doodle.text()).join("\n"))
+  drawing = design.parse(figures.map(figure => figure.text).join("\n"))
   rows = made_up.read_rows(route_design(drawing, stitch_length).files[0].1)
-  expect made_up.is_every_line_sewn(doodles, rows)
-  expect made_up.is_bare_fabric_left_bare(doodles, rows)
-  expect made_up.are_touching_lines_uncut(doodles, rows)
+  expect made_up.is_every_line_sewn(figures, rows)
+  expect made_up.is_bare_fabric_left_bare(figures, rows)
+  expect made_up.are_touching_lines_uncut(figures, rows)
 
   old_moves = OldRouter.route(drawing.map(drawn => drawn.outline), stitch_length)
   expect rows.count(row => row.action == "jump") <= old_moves[1..].count(move => move.is_jump)
 
-  var old_lengths = List.filled(doodles.size, 0.0)
+  var old_lengths = List.filled(figures.size, 0.0)
   for at in 1..old_moves.size {
     move = old_moves[at]
     if not move.is_jump {
@@ -173,21 +173,25 @@ test "a made-up design keeps every rule" (doodles: List<Doodle>, stitch_length: 
 test "so do 200 busy ones, at the usual stitch length" {
   var rng = random.new(7)
   for _ in 0..200 {
-    doodles: List<Doodle> = List.filled_by(2 + rng.below(10), _ => {
-      dots = List.filled_by(4, _ => Dot {
-        column: rng.below(7),
-        row: rng.below(7),
-        nudge: rng.below(2) * rng.below(401),
-      })
+    try_design(List.filled_by(2 + rng.below(10), _ => Doodle.random(edit rng)), 2500)
+  }
+}
 
-      match rng.below(5) {
-        0 => :triangle(dots[0], dots[1], dots[2])
-        1 => :circle(dots[0], dots[1].row)
-        2 => :curve(dots[0], dots[1], dots[2], dots[3])
-        else => :line(dots[0], dots[1])
-      }
-    })
+test "so do designs of every size, anywhere on the fabric" {
+  set_time_limit(120s)
 
-    try_design(doodles, 2500)
+  // These are about 24 mm, 100 mm, 0.5 m, 2.4 m and 20 m across.
+  (scale, count, stitch_lengths) = each(
+    (1, 30, [100, 250, 12_000]),
+    (4, 30, [300, 2500, 12_000]),
+    (20, 21, [1000, 2500, 7000]),
+    (100, 6, [2500, 7000, 12_000]),
+    (830, 3, [12_000, 11_999, 9000]),
+  )
+
+  var rng = random.new(scale)
+  for index in 0..count {
+    doodles = List.filled_by(2 + rng.below(6), _ => Doodle.random(edit rng))
+    try_design(doodles, stitch_lengths[index % 3], Hoop.random(edit rng, scale))
   }
 }

@@ -4,6 +4,8 @@
 - **May a stitch cross the gap between two lines that nearly touch?** The spec forbids crossing bare
   fabric, yet asks for a tolerance. Here a gap of up to 0.3 mm, about a thread's width, isn't bare,
   and one *link* stitch may cross it. Links count with retracing, and not toward any outline.
+- **May a link be longer than the stitch length?** Here it may, which only matters if that's set
+  below 0.3 mm. Otherwise the needle would have to go down in the gap, or the shape would be cut.
 - **How exactly must the lengths agree?** Needle points are whole micrometres, so a stitch that's
   split at a join can gain up to 0.002 mm. That much is allowed for each split, and no more.
 

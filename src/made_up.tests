@@ -109,26 +109,33 @@ fn joined(places: [Point]) -> List<Line> {
 }
 
 // The sampler may cut a bend by 0.05 mm, and the pen by 0.01 mm.
-const stray = 62.0
+const stray = 62
 
 // Each search spreads out from the line that the last one found, which keeps long outlines quick.
-fn are_near(places: [Point], lines: [Line], limit: F64 = stray) -> Bool {
+fn are_near(places: [Point], lines: [Line]) -> Bool {
   var last = 0
   for place in places {
-    last = find_near(place, lines, last, limit) else return false
+    last = find_near(place, lines, last, stray) else return false
   }
 
   true
 }
 
-fn find_near(place: Point, lines: [Line], start: Int, limit: F64) -> Int? {
-  for away in 0..lines.size {
-    for at in [start + away, start - away - 1] {
-      if lines.get(at) is some(line) and ruler.distance_to_line(place, line) <= limit { return at }
-    }
+fn find_near(place: Point, lines: [Line], start: Int, limit: Int) -> Int? {
+  for away in 0..max(start, lines.size - start) {
+    (ahead, behind) = (start + away, start - away - 1)
+    if ahead < lines.size and is_near(place, lines[ahead], limit) { return ahead }
+    if behind >= 0 and is_near(place, lines[behind], limit) { return behind }
   }
 
   none
+}
+
+// Most lines are far to one side, which is quicker to see than to measure.
+fn is_near(place: Point, line: Line, limit: Int) -> Bool {
+  (from, to) = (line.0.x - place.x, line.1.x - place.x)
+  if (from > limit and to > limit) or (from < -limit and to < -limit) { return false }
+  ruler.distance_to_line(place, line) <= F64(limit)
 }
 
 fn ends_and_middle(line: Line) -> List<Point> {
@@ -202,11 +209,36 @@ pub fn are_touching_lines_uncut(figures: [Figure], rows: [Row]) -> Bool {
     for second in 0..=first {
       both = rows.filter(row => row.outline == first or row.outline == second)
       if both.all(row => row.run == both[0].run) { continue }
-      if drawn[first].any(a => drawn[second].any(b => ruler.gap(a, b) <= 300.0 - 2.0 * stray)) {
+      if drawn[first].any(a => drawn[second].any(b => ruler.gap(a, b) <= F64(300 - 2 * stray))) {
         return false
       }
     }
   }
 
   true
+}
+
+// Each retrace lies on thread that's already there.
+pub fn is_retracing_on_thread(rows: [Row], outline: Int) -> Bool {
+  var sewn = List<Line>(), last = 0
+  for row in rows {
+    if row.outline != outline { continue }
+    if row.action == "sew" {
+      last = sewn.size
+      sewn.push(row.line)
+      continue
+    }
+
+    // Either stitch may be a micrometre off the line, and a middle is rounded too.
+    for place in ends_and_middle(row.line) {
+      last = find_near(place, sewn, last, 3) else return false
+    }
+  }
+
+  true
+}
+
+pub fn longest(rows: [Row], action: Str) -> F64 {
+  rows.filter(row => row.action == action).map(row => ruler.distance(row.line.0, row.line.1)).max()
+    else 0.0
 }

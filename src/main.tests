@@ -68,6 +68,19 @@ test "the stitch length can be chosen" with scenarios {
   })
 }
 
+test "a gap is crossed by one link, even if that's longer than the stitch length" {
+  drawing = design.parse("line -0.2,0 0,0\nline 0.3,0 0.4,0")
+  expect route_design(drawing, 100).files[0].1 == """
+    action,x_mm,y_mm,design_line
+    start,-0.200,0.000,
+    sew,-0.100,0.000,1
+    sew,0.000,0.000,1
+    link,0.300,0.000,
+    sew,0.400,0.000,2
+
+    """
+}
+
 test "a design with a mistake writes nothing" with scenarios {
   (text, message) = each(
     ("line 0,0 1,1\nline 2,2", "line 2: a line needs at least 2 points"),
@@ -146,6 +159,14 @@ fn try_design(doodles: [Doodle], stitch_length: StitchLength, hoop: Hoop = Hoop 
   expect made_up.is_every_line_sewn(figures, rows)
   expect made_up.is_bare_fabric_left_bare(figures, rows)
   expect made_up.are_touching_lines_uncut(figures, rows)
+  for outline in 0..figures.size { expect made_up.is_retracing_on_thread(rows, outline) }
+
+  // A link is held to 0.3 mm above, whatever the stitch length.
+  for action in ["sew", "retrace"] {
+    expect made_up.longest(rows, action) <= F64(stitch_length + 2)
+  }
+
+  expect rows[1..].all(row => row.line.0 != row.line.1)
 
   old_moves = OldRouter.route(drawing.map(drawn => drawn.outline), stitch_length)
   expect rows.count(row => row.action == "jump") <= old_moves[1..].count(move => move.is_jump)

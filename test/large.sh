@@ -2,9 +2,21 @@
 # Routes designs far larger than any hoop through the built program, $PROGRAM. Each takes seconds.
 set -eu
 
+# No stitch is over 2.502 mm, and no link is over 0.3 mm, give or take awk's own rounding.
+measure_stitches() {
+  awk -F, 'NR > 2 && $1 != "jump" {
+    if (sqrt(($2 - x) ^ 2 + ($3 - y) ^ 2) > ($1 == "link" ? 0.3 : 2.502) + 1e-9) {
+      print "row " NR " is too long: " $0
+      exit 1
+    }
+  }
+  { x = $2; y = $3 }' out/stitches.csv
+}
+
 expect_cuts() {
   timeout 120 "$PROGRAM" design out > summary
   grep -q "^Cuts  *$1  *$2\$" summary || { cat summary; exit 1; }
+  measure_stitches
 }
 
 # A wall of 45,000 bricks, where nearly every join needs retracing.

@@ -36,9 +36,7 @@ fn Usage.of(route: [Stroke], outline_count: Size) -> Usage {
   claim result.outlines.size == outline_count and result.measures(route)
 
   var usage = Usage { outlines: List.filled(outline_count, Thread {}) }
-  for at, stroke in route {
-    invariant usage.measures(route[..at])
-
+  for stroke in route {
     match stroke.purpose {
       :sew(outline) => usage.outlines[outline].add(stroke)
       :retrace(_) => usage.retracing.add(stroke)

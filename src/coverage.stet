@@ -139,13 +139,7 @@ fn come_after(retraced: [Span], sewn: [Span]) -> Bool {
   }
 
   var next: Size = 0
-  for at, span in retraced {
-    invariant every done in retraced[..at] {
-      every index: Int, place: Int {
-        if done.covers(index, place) { is_sewn_by(done.time, sewn, index, place) }
-      }
-    }
-
+  for span in retraced {
     var reached = span.start
     while reached < span.end {
       invariant every place in span.start..reached {

@@ -47,13 +47,7 @@ pub fn Route.count_splits(self, outline_count: Size) -> List<Int> {
 
   splits = @splits()
   var counts = List.filled(outline_count, 0)
-  for at, spot in splits {
-    invariant every outline, count in counts {
-      count == splits[..at].count(done => @segments.get(done.segment)?.outline == outline)
-    }
-
-    counts[@segments[spot.segment].outline] += 1
-  }
+  for spot in splits { counts[@segments[spot.segment].outline] += 1 }
 
   counts
 }
@@ -85,11 +79,7 @@ fn splits_at_joins(moves: [Move], segments: [Segment], found: [Contact]) -> Set<
     }
   }
 
-  for at, contact in found {
-    invariant every spot: Spot {
-      at_joins.has(spot) == rules.is_split_at_a_join(spot, moves, segments, found[..at])
-    }
-
+  for contact in found {
     for join in [contact.first, contact.second] {
       if splits.has(join) { at_joins.add(join) }
     }

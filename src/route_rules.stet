@@ -143,6 +143,8 @@ pub proof fn every_touch_is_covered(moves: [Move], segments: [Segment], found: [
     }
   } by {
     segment_rules.touching_is_mutual(a, b)
+
+    // A pair's contact names the earlier segment first.
     if first < second { prove contacts.is_not_missed(segments, found, first, second) }
     if second < first { prove contacts.is_not_missed(segments, found, second, first) }
   }

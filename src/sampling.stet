@@ -73,12 +73,9 @@ fn checked_stitches(
   var stitches = List<Segment>(), part = 0
   spec var part_start = 0
   for at in 1..samples.size {
-    invariant 0 <= part <= rules.parts_in(outline) and 0 <= part_start <= stitches.size
-    invariant part < rules.parts_in(outline) or part_start == stitches.size
     invariant rules.trace_parts(stitches[..part_start], outline, part)
     invariant rules.start_along(stitches[part_start..], outline, part)
     invariant rules.needle_after(stitches[part_start..], outline, part) == samples[at - 1].point
-    invariant rules.are_short_enough(stitches, stitch_length)
     invariant every stitch in stitches { stitch.outline == index }
 
     (from, to) = (samples[at - 1], samples[at])
@@ -95,7 +92,6 @@ fn checked_stitches(
       if to.point != outline.corner(part + 1) { fail Fault.off_the_line }
       prove rules.run_along(stitches[part_start..], outline, part)
       part += 1
-      prove rules.trace_parts(stitches, outline, part)
       spec part_start = stitches.size
     }
   }

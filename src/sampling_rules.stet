@@ -157,8 +157,6 @@ pub proof fn no_stitch_leaves_the_straight_lines(
   } by {
     if at < cut {
       no_stitch_leaves_the_straight_lines(stitches[..cut], outline, parts - 1, at)
-    } else {
-      prove keeps_to(outline, parts - 1, stitches[cut..][at - cut])
     }
   }
 }

@@ -83,8 +83,6 @@ fn Builder.add_pieces(edit self, segments: [Segment], found: [Contact]) {
 
   var splits = List.filled(segments.size, List<Point>())
   for contact in found {
-    invariant are_on_their_segments(splits, segments)
-
     for spot in [contact.first, contact.second] {
       segment = segments[spot.segment]
       if spot.point != segment.from and spot.point != segment.to {
@@ -122,8 +120,6 @@ fn Builder.add_links(edit self, segments: ProofOnly<List<Segment>>, found: [Cont
   var gaps = found.filter(contact => contact.first.point != contact.second.point)
   gaps.sort_by_int(gap => gap.first.point.distance_squared(gap.second.point))
   for gap in gaps {
-    invariant @is_sound(segments)
-
     (from, to) = (@node(gap.first.point), @node(gap.second.point))
     is_needed = @joined.union(from, to)
     @edges.push(Edge { from, to, kind: :link(gap.first.segment, gap.second.segment), is_needed })

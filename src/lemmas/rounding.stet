@@ -38,6 +38,8 @@ proof fn rounding_strays_little(width: Int, height: Int, part: Int, whole: Int, 
   claim stray * stray <= width * width + height * height
 
   spec (error_x, error_y) = (x * whole - width * part, y * whole - height * part)
+
+  // The exact place is on the line, so only the errors move the point to one side.
   prove whole * stray == error_y * width - error_x * height
   prove error_x * error_x + error_y * error_y <= whole * whole
   prove (whole * stray) * (whole * stray)
@@ -58,7 +60,6 @@ pub proof fn rounding_keeps_it_near(segment: Segment, point: Point, foot: Point)
   spec (width, height) = (segment.to.x - segment.from.x, segment.to.y - segment.from.y)
   if is_close(segment, point) {
     mul_monotonic(sideways * sideways, sure_gap * sure_gap * end, end * end)
-    prove is_narrow(0, sideways * end, end, end)
     turning_keeps_a_gap(
       point.x * end - x,
       point.y * end - y,
@@ -85,11 +86,8 @@ proof fn a_rounded_gap_is_small(width: Int, height: Int, whole: Int, x: Int, y: 
   claim x * x + y * y <= 300 * 300
 
   spec (error_x, error_y) = (x * whole - width, y * whole - height)
-  squares_keep_order(2 * error_x, whole)
-  squares_keep_order(2 * error_y, whole)
   squares_keep_order(0, width - sure_gap * error_x)
   squares_keep_order(0, height - sure_gap * error_y)
-  scaling_keeps_order(x * x + y * y, 300 * 300, whole * whole)
 }
 
 // The place where two segments cross is on both, so once it's rounded it's still close to b.
@@ -101,9 +99,8 @@ pub proof fn a_crossing_is_close(a: Segment, b: Segment, crossing: Point) {
   claim is_close(b, crossing)
 
   spec (on_b, whole) = (aside(a, b.from).abs(), before + after)
-  prove whole == on_b + aside(a, b.to).abs()
-  prove x_at(a, before, whole) == x_at(b, on_b, whole) by { cases aside(b, a.from) < 0 }
-  prove y_at(a, before, whole) == y_at(b, on_b, whole) by { cases aside(b, a.from) < 0 }
+  prove x_at(a, before, whole) == x_at(b, on_b, whole)
+  prove y_at(a, before, whole) == y_at(b, on_b, whole)
   squares_keep_order(crossing.x * whole - x_at(b, on_b, whole), whole)
   squares_keep_order(crossing.y * whole - y_at(b, on_b, whole), whole)
   any_place_will_do(b, on_b, whole, crossing)
@@ -118,9 +115,5 @@ pub proof fn a_piece_is_barely_longer(segment: Segment, from: Point, to: Point) 
 
   spec forward = along(segment, to) - along(segment, from)
   spec sideways = aside(segment, to) - aside(segment, from)
-  prove end > 0
   prove forward * forward + sideways * sideways == length_squared(from, to) * end
-  squares_keep_order(forward, end)
-  squares_keep_order(0, aside(segment, to) + aside(segment, from))
-  scaling_keeps_order(length_squared(from, to), end + 4, end)
 }

@@ -41,21 +41,11 @@ pub spec fn has_a_close_end(a: Segment, b: Segment) -> Bool {
 
 pub proof fn touching_is_mutual(a: Segment, b: Segment) {
   claim if touch(a, b) { touch(b, a) }
-
-  prove every on_a: Int, on_b: Int, whole: Int {
-    if touch_at(a, on_a, b, on_b, whole) { touch_at(b, on_b, a, on_a, whole) }
-  }
 }
 
 pub proof fn a_touch_is_at_a_crossing_or_an_end(a: Segment, b: Segment) {
   claim if touch(a, b) {
     (straddles(a, b) and straddles(b, a)) or has_a_close_end(a, b)
-  }
-
-  prove every on_a: Int, on_b: Int, whole: Int {
-    if touch_at(a, on_a, b, on_b, whole) and not straddles(a, b) { has_a_close_end(a, b) }
-  } by {
-    an_end_is_close(a, on_a, b, on_b, whole)
   }
 
   prove every on_a: Int, on_b: Int, whole: Int {
@@ -120,8 +110,6 @@ proof fn turning_keeps_a_gap(
   claim end > 0 and is_sure_gap(x, y, whole) == is_narrow(forward, sideways, whole, end)
 
   prove forward * forward + sideways * sideways == (x * x + y * y) * end
-
-  scaling_keeps_order(x * x + y * y, sure_gap * sure_gap * whole * whole, end)
 }
 
 // No place on a segment is nearer to a point than the one that `is_close` measures to.
@@ -159,7 +147,6 @@ proof fn any_place_on_the_axis_will_do(x: Int, y: Int, part: Int, whole: Int, en
 
   spec beyond = if x <= 0 { x } else if x >= end { x - end } else { 0 }
   squares_keep_order(beyond * whole, x * whole - part * end)
-  scaling_keeps_order(beyond * beyond + y * y, sure_gap * sure_gap * end, whole * whole)
 }
 
 pub proof fn squares_keep_order(small: Int, large: Int) {
@@ -177,12 +164,9 @@ proof fn an_end_is_close(a: Segment, on_a: Int, b: Segment, on_b: Int, whole: In
   spec (x, y) = (along_at(b, a, on_a, whole), aside_at(b, a, on_a, whole))
   seen_from(a, on_a, b, on_b, whole)
   mul_monotonic(on_b, whole, end)
-  mul_nonnegative(on_b, end)
   if x <= 0 {
-    squares_keep_order(x, x - on_b * end)
     an_end_of_b_is_close(a, on_a, whole, b, 0)
   } else if x >= whole * end {
-    squares_keep_order(x - whole * end, x - on_b * end)
     an_end_of_b_is_close(a, on_a, whole, b, end)
   } else {
     squares_keep_order(0, x - on_b * end)
@@ -248,13 +232,9 @@ proof fn slide_to_the_start(x0: Int, y0: Int, x1: Int, y1: Int, part: Int, whole
   }
 
   earlier_is_nearer(y0, y1, part, whole, 0, 1, end)
-  if x0 < 0 {
-    prove x1 > 0
-    earlier_is_nearer(y0, y1, part, whole, -x0, x1 - x0, end)
-  }
+  if x0 < 0 { earlier_is_nearer(y0, y1, part, whole, -x0, x1 - x0, end) }
 
   if x0 > end {
-    prove x1 < end
     earlier_is_nearer(y0, y1, part, whole, x0 - end, x0 - x1, end)
   }
 }
@@ -273,12 +253,6 @@ proof fn earlier_is_nearer(
   claim is_narrow(0, mix(y0, y1, new_part, new_whole), new_whole, end)
 
   spec (y, new_y) = (mix(y0, y1, part, whole), mix(y0, y1, new_part, new_whole))
-  mul_monotonic(new_part * whole, part * new_whole, (y1 - y0).abs())
-  if 0 <= y0 <= y1 {
-    prove 0 <= new_y * whole <= y * new_whole
-  } else {
-    prove y * new_whole <= new_y * whole <= 0
-  }
 
   a_smaller_share_is_narrow(y, whole, new_y, new_whole, end)
 }
@@ -287,10 +261,7 @@ proof fn a_smaller_share_is_narrow(y: Int, whole: Int, new_y: Int, new_whole: In
   require 0 < whole, (new_y * whole).abs() <= (y * new_whole).abs(), is_narrow(0, y, whole, end)
   claim is_narrow(0, new_y, new_whole, end)
 
-  spec limit = sure_gap * sure_gap * end
   squares_keep_order(new_y * whole, y * new_whole)
-  mul_monotonic(y * y, limit * whole * whole, new_whole * new_whole)
-  scaling_keeps_order(new_y * new_y, limit * new_whole * new_whole, whole * whole)
 }
 
 // Along one axis, the gap between two segments' extents is no wider than the sure gap.
@@ -338,14 +309,4 @@ proof fn near_places_have_near_extents(
   require 0 < whole, 0 <= on_a <= whole, 0 <= on_b <= whole
   require (mix(a0, a1, on_a, whole) - mix(b0, b1, on_b, whole)).abs() <= sure_gap * whole
   claim extents_are_near(a0, a1, b0, b1)
-
-  a_mix_is_between(a0, a1, on_a, whole)
-  a_mix_is_between(b0, b1, on_b, whole)
-  scaling_keeps_order(min(a0, a1), max(b0, b1) + sure_gap, whole)
-  scaling_keeps_order(min(b0, b1), max(a0, a1) + sure_gap, whole)
-}
-
-proof fn a_mix_is_between(from: Int, to: Int, part: Int, whole: Int) {
-  require 0 <= part <= whole
-  claim min(from, to) * whole <= mix(from, to, part, whole) <= max(from, to) * whole
 }

@@ -20,6 +20,7 @@
 ## Other rules
 - A gap is measured between stitches, which may cut a curve's bend by 0.05 mm. So two curves always
   touch if they're drawn within 0.2 mm, and never if they're more than 0.4 mm apart.
+- A gap is measured to a rounded point, so one between 0.299 and 0.301 mm may or may not touch.
 - Every sampled point is kept, and a point is added where the route turns at a join. So a stitch or
   a link beside a join can be very short.
 - A line that's drawn twice is sewn twice, since each outline keeps its own thread.

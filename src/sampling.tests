@@ -65,6 +65,12 @@ test fault_in_arch {
   -68 => :cuts_a_bend
 }
 
+// An S meets its stitch in the middle, and bows by 0.052 mm on either side of that.
+expect fault_in(curves([(0, 0), (700, 180), (1300, -180), (2000, 0)]), [
+  at(0, 0, 0.0),
+  at(2000, 0, 1.0),
+]) == :cuts_a_bend
+
 // This curve stays on the stitch's line, but runs past its end and comes back.
 expect fault_in(curves([(0, 0), (3000, 0), (3000, 0), (2000, 0)]), [
   at(0, 0, 0.0),

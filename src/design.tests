@@ -32,6 +32,10 @@ test "a comment stops at any kind of line end" {
   ]
 }
 
+test "a comment doesn't hide an outline that an editor shows on the next line" {
+  expect parse("line 0,0 9,0  # A bar.\u{2028}circle 5,6 1") fails BadLine { line: 1, .. }
+}
+
 test "every point is read exactly, anywhere on the fabric" (
   start: Point,
   bends: [[Point; 3]],

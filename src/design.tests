@@ -1,3 +1,4 @@
+import extra/ucd/breaks
 import ./sketch { circle, curves, lines }
 
 test "each kind of outline is read, with the number of its line" {
@@ -34,6 +35,24 @@ test "a comment stops at any kind of line end" {
 
 test "a comment doesn't hide an outline that an editor shows on the next line" {
   expect parse("line 0,0 9,0  # A bar.\u{2028}circle 5,6 1") fails BadLine { line: 1, .. }
+}
+
+// Unicode's own table says which characters start a new line.
+test "whatever character is in a comment, just the outlines that she sees are read" {
+  for code in 0..=0xffff {
+    character = Char.of(u32(code)) else continue
+    text = "line 0,0 9,0  # A bar.{character}circle 5,6 1"
+    pieces = breaks.line_segments("a{character}b").list()
+    is_break = pieces.size > 1 and pieces[0].break_kind is :mandatory
+
+    // Editors disagree about the rarer breaks, so a design with one may be refused.
+    drawing = parse(text) catch _ {
+      expect is_break
+      continue
+    }
+
+    expect drawing.size == if is_break { 2 } else { 1 }
+  }
 }
 
 test "every point is read exactly, anywhere on the fabric" (

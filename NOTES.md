@@ -29,7 +29,8 @@
 - When retracing is chosen, a link counts as 0.5 mm longer than it is, to favor staying on the lines.
 - Each jump counts as one cut and as its own length of thread. The first thread and the last aren't
   counted. The old route doesn't jump if an outline starts exactly where the last one ended.
-- A line of the design ends at LF, CR LF or a lone CR.
+- A line of the design ends at LF, CR LF or a lone CR. A comment that holds any other line break (a
+  vertical tab, a form feed, U+0085, U+2028 or U+2029) is refused, since it might hide an outline.
 - Coordinates are rounded to 0.001 mm. A design with no outlines is refused, and so is one with an
   outline that's too small to make a stitch.
 - The output folder is made if it's missing, and its three files are replaced one at a time. A run

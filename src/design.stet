@@ -13,6 +13,7 @@ pub table Mistake   | message: Str {
   short_polygon     | "a polygon needs at least 3 points"
   incomplete_circle | "a circle needs its center, and then a radius above 0"
   incomplete_curve  | "a curve needs its start, and then 2 control points and an end for each bend"
+  rare_line_break   | "this comment has an unusual line break in it, so retype that as a new line"
 }
 
 pub data BadLine { line: Size, mistake: Mistake }
@@ -36,11 +37,13 @@ pub fn parse(text: Str) -> List<Drawn> {
   for index, content in lines {
     invariant design.map(drawn => Int(drawn.line)) == drawing_lines(lines[..index])
 
-    (before_comment, _) = content.cut('#')
+    line = index + 1
+    (before_comment, comment) = content.cut('#')
+    if has_rare_line_break(comment else "") { fail BadLine { line, mistake: :rare_line_break } }
+
     words = before_comment.words().list()
     if words.is_empty() { continue }
 
-    line = index + 1
     outline = parse_outline(words[0], words[1..]) catch mistake { fail BadLine { line, mistake } }
     design.push(Drawn { line, outline })
   }
@@ -51,6 +54,12 @@ pub fn parse(text: Str) -> List<Drawn> {
 // A lone CR has to end a line too, or a comment would hide the outlines that follow it.
 fn with_plain_line_ends(text: Str) -> Text {
   text.trim_prefix("\u{feff}").replace("\r\n", "\n").replace("\r", "\n")
+}
+
+// Some editors start a new line at these and some don't, so there's no telling whether what follows
+// one is an outline or more of the comment.
+fn has_rare_line_break(comment: Str) -> Bool {
+  comment.chars.any(it => it is '\u{b}' | '\u{c}' | '\u{85}' | '\u{2028}' | '\u{2029}')
 }
 
 fn parse_outline(kind: Str, words: [Str]) -> Outline {

@@ -41,6 +41,12 @@ expect retraced([across(0, -3, 30), down(0, -5, 20)]) == 8.0  // a cross's two s
 // A window with four panes needs just one corner sewn again.
 expect retraced([0, 10, 20].flat_map(at => [across(at, 0, 20), down(at, 0, 20)])) == 20.0
 
+test "a T that's traced with a point every 0.1 mm retraces just its shortest arm" {
+  bar = lines(List.filled_by(1001, at => (at * 100, 0)))
+  stem = lines(List.filled_by(801, at => (10_000, at * 100)))
+  expect retraced([bar, stem]) == 10.0
+}
+
 test "a link that isn't needed is still used if it saves retracing" {
   // The rungs stop short of both sides of the frame.
   frame = lines([(0, 0), (20_000, 0), (20_000, 20_000), (0, 20_000), (0, 0)])

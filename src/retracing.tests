@@ -1,13 +1,14 @@
 import random
 import ./contacts
+import ./old_router { StitchLength }
 import ./outline { Outline }
 import ./ruler
 import ./sampling
 import ./sketch { circle, lines }
 import ./stitch_graph { Edge }
 
-fn graph_of(outlines: [Outline]) -> StitchGraph {
-  segments = sampling.sample(outlines, 2500)
+fn graph_of(outlines: [Outline], stitch_length: StitchLength = 2500) -> StitchGraph {
+  segments = sampling.sample(outlines, stitch_length)
   StitchGraph(segments, contacts.find(segments))
 }
 
@@ -16,8 +17,8 @@ fn length_of(edge: Edge, joined: StitchGraph) -> F64 {
 }
 
 // The length of drawn line that's sewn twice, to the nearest millimetre.
-fn retraced(outlines: [Outline]) -> F64 {
-  joined = graph_of(outlines)
+fn retraced(outlines: [Outline], stitch_length: StitchLength = 2500) -> F64 {
+  joined = graph_of(outlines, stitch_length)
   var total = 0.0
   for index, passes in count_passes(joined) {
     if passes == 2 { total += length_of(joined.edges[index], joined) }
@@ -54,9 +55,35 @@ test "a link that isn't needed is still used if it saves retracing" {
   expect retraced([frame] + rungs) == 10.0
 }
 
+// The same lines can come as short stitches, as many points, or as many short outlines. Which it is
+// shouldn't change what's retraced.
+type Spacing = Int where 50 <= it <= 600
+type Grain = usual | stitches(Spacing) | points(Spacing) | outlines(Spacing)
+
+fn Grain.retraced(self, outlines: [Outline]) -> F64 {
+  match self {
+    :usual => retraced(outlines)
+    :stitches(spacing) => retraced(outlines, max(spacing, 100))
+    :points(spacing) => retraced(outlines.map(outline => lines(traced(outline, spacing))))
+    :outlines(spacing) => retraced(outlines.flat_map(outline => {
+      points = traced(outline, spacing)
+      List.filled_by(points.size - 1, at => lines(points[at..at + 2]))
+    }))
+  }
+}
+
+// Points along a straight line, about `spacing` apart.
+fn traced(line: Outline, spacing: Spacing) -> List<(Int, Int)> {
+  (from, to) = (line.corner(0), line.corner(1))
+  count = from.distance_squared(to).isqrt().ceil_div(spacing)
+  List.filled_by(count + 1, at => {
+    (from.x + (to.x - from.x) * at / count, from.y + (to.y - from.y) * at / count)
+  })
+}
+
 type Reach = Int where 1 <= it <= 40
 
-test "a shape with no loops retraces all but its longest path" (teeth: [Reach; 7]) {
+test "a shape with no loops retraces all but its longest path" (teeth: [Reach; 7], grain: Grain) {
   var comb: List<Outline> = [across(0, 0, 30)], longest = 0
   for index, tooth in teeth {
     comb.push(down(index * 5, 0, tooth))
@@ -65,7 +92,7 @@ test "a shape with no loops retraces all but its longest path" (teeth: [Reach; 7
     }
   }
 
-  expect retraced(comb) == F64(30 + teeth.sum() - longest)
+  expect grain.retraced(comb) == F64(30 + teeth.sum() - longest)
 }
 
 type Place = Int where 0 <= it <= 9
@@ -109,6 +136,7 @@ fn least_retracing(bars: [Bar]) -> Int {
 }
 
 test "over 30 made-up lattices, retracing is within 2% of the least possible" {
+  grain = each(Grain.usual, :stitches(100), :points(250), :outlines(150))
   var rng = random.new(1), total = 0.0, least_total = 0
   for _ in 0..30 {
     xs = List.filled_by(4, at => at * 12 + rng.below(10))
@@ -129,7 +157,7 @@ test "over 30 made-up lattices, retracing is within 2% of the least possible" {
       }
     }
 
-    total += retraced(outlines)
+    total += grain.retraced(outlines)
     least_total += least_retracing(bars)
   }
 

@@ -1,10 +1,13 @@
 // The stitch graph as a map of paths between junctions. A route can only turn or end at a junction,
 // so a path is retraced whole or not at all, and searches needn't visit the stitches along it.
-import graph { Network }
+import graph { Network, Search, Step }
 import ./stitch_graph { Edge, StitchGraph }
 
 // Staying on the lines is neater than crossing a gap, so a link has to save this much thread.
 const link_penalty = 500
+
+// How many nodes to visit in looking for a way round a link. This only trades time for thread.
+const way_round_effort = 200
 
 // Nodes keep their numbers from the stitch graph, and `edges` are its edges.
 pub data Stretch { from: Size, to: Size, cost: Int, edges: List<Size> }
@@ -12,12 +15,13 @@ pub data Stretch { from: Size, to: Size, cost: Int, edges: List<Size> }
 pub type Junctions { pub readonly stretches: List<Stretch>, pub readonly network: Network }
 
 pub fn Junctions.new(joined: StitchGraph) -> Junctions {
+  is_useful = find_useful_edges(joined)
   var stretches = List<Stretch>(), is_used = List.filled(joined.edges.size, false)
   for node in 0..joined.points.size {
-    if not is_junction(joined, node) { continue }
+    if not is_junction(joined, is_useful, node) { continue }
     for edge in joined.network.out_edges(node) {
-      if is_used[edge] { continue }
-      stretch = follow(joined, node, edge)
+      if is_used[edge] or not is_useful[edge] { continue }
+      stretch = follow(joined, is_useful, node, edge)
       for inner in stretch.edges { is_used[inner] = true }
 
       // A loop leads nowhere, so it's never worth retracing.
@@ -30,21 +34,56 @@ pub fn Junctions.new(joined: StitchGraph) -> Junctions {
   Junctions { stretches, network }
 }
 
-fn is_junction(joined: StitchGraph, node: Size) -> Bool {
-  edges = joined.network.out_edges(node)
-  edges.size != 2 or edges.any(edge => not joined.edges[edge].is_needed)
+// Says of each edge whether it's needed or may be a short cut. Where stitches are short, each has
+// links to others just along the same line. Those save nothing, but would make every point a
+// junction, and the search for retracing would spend its effort without getting anywhere.
+fn find_useful_edges(joined: StitchGraph) -> List<Bool> {
+  needed = joined.edges.filter(edge => edge.is_needed)
+  costs = needed.map(edge => u32(cost_of(edge, joined)))
+  network = Network.undirected(joined.points.size, needed.map(edge => (edge.from, edge.to)))
+    else panic("this graph is no larger than the stitch graph")
+
+  var is_useful = List.filled(joined.edges.size, true), search = Search.new(joined.points.size)
+  for node in 0..joined.points.size {
+    spares = joined.network.out_edges(node)
+      .filter(edge => not joined.edges[edge].is_needed and joined.edges[edge].from == node)
+    reach = spares.map(edge => cost_of(joined.edges[edge], joined)).max() else continue
+
+    // allow(slow-guard): The list that it checks has one item.
+    search.start([Step { to: node, cost: 0 }])
+    for _ in 0..way_round_effort {
+      (_, cost) = search.next() else break
+      if cost >= reach { break }
+      search.relax_out_edges(network, costs, _ => 0)
+    }
+
+    for edge in spares {
+      link = joined.edges[edge]
+      way_round = search.paths.cost(link.to) else continue
+      is_useful[edge] = cost_of(link, joined) < way_round
+    }
+  }
+
+  is_useful
 }
 
-fn follow(joined: StitchGraph, from: Size, first_edge: Size) -> Stretch {
+fn is_junction(joined: StitchGraph, is_useful: [Bool], node: Size) -> Bool {
+  edges = joined.network.out_edges(node)
+  edges.count(edge => is_useful[edge]) != 2
+    or edges.any(edge => is_useful[edge] and not joined.edges[edge].is_needed)
+}
+
+fn follow(joined: StitchGraph, is_useful: [Bool], from: Size, first_edge: Size) -> Stretch {
   var stretch = Stretch { from, to: from, cost: 0, edges: [] }, edge = first_edge
   loop {
     stretch.to = joined.edges[edge].other_end(stretch.to)
     stretch.cost += cost_of(joined.edges[edge], joined)
     stretch.edges.push(edge)
-    if is_junction(joined, stretch.to) { return stretch }
+    if is_junction(joined, is_useful, stretch.to) { return stretch }
 
-    both = joined.network.out_edges(stretch.to)
-    edge = if both[0] == edge { both[1] } else { both[0] }
+    edge = joined.network.out_edges(stretch.to)
+        .first_where(next => is_useful[next] and next != edge)
+      else panic("a node that isn't a junction has two edges")
   }
 }
 

@@ -77,7 +77,17 @@ expect fault_in(curves([(0, 0), (3000, 0), (3000, 0), (2000, 0)]), [
   at(2000, 0, 1.0),
 ]) == :cuts_a_bend
 
-// This one's second part is a loop, which the samples leave out.
+test "a stitch that leaves 0.14 mm of a hairpin unsewn is caught" {
+  hairpin = curves([(0, 0), (32_880, 0), (-14_400, 0), (12_000, 0)])
+  expect checked_stitches(
+    hairpin,
+    0,
+    [at(0, 0, 0.0), at(12_000, 0, 1.0)],
+    12_000,
+  ) fails :cuts_a_bend
+}
+
+// This curve's second part is a loop, which the samples leave out.
 expect fault_in(curves([(0, 0), (0, 0), (900, 0), (900, 0), (2000, 0), (900, 900), (900, 0)]), [
   at(0, 0, 0.0),
   at(900, 0, 1.0),

@@ -1,3 +1,4 @@
+import arrays
 import ./sketch { circle, curves, lines, point }
 
 test "outlines become segments, and a repeated corner makes none" {
@@ -93,6 +94,49 @@ expect fault_in(curves([(0, 0), (0, 0), (900, 0), (900, 0), (2000, 0), (900, 900
   at(900, 0, 1.0),
   at(900, 0, 2.0),
 ]) == :cuts_a_bend
+
+type Pull = Int where -40_000 <= it <= 40_000
+
+// Finds how far a curve's control points can be pulled from its one stitch before that's refused,
+// and measures each curve that it tries.
+test "a stitch passes if its curve is within 0.05 mm, and never if it's over 0.051 mm away" (
+  pulls: [Pull; 4],
+  length: StitchLength,
+) {
+  samples = [at(0, 0, 0.0), at(length, 0, 1.0)]
+  var passed = 0, refused = 1 << 16
+  while refused - passed > 1 {
+    share = (passed + refused) / 2
+    [a, b, c, d] = arrays.map(pulls, pull => pull * share / (1 << 16))
+    controls = [(0, 0), (length / 3 + a, b), (2 * length / 3 + c, d), (length, 0)]
+    stray = furthest_from_its_stitch(controls)
+    _ = checked_stitches(curves(controls), 0, samples, length) catch fault {
+      expect fault == :cuts_a_bend and stray > 50.0
+      refused = share
+      continue
+    }
+
+    expect stray <= 51.0
+    passed = share
+  }
+}
+
+// How far a Bézier curve that runs along y = 0 gets from the stitch between its ends.
+fn furthest_from_its_stitch(controls: [(Int, Int); 4]) -> F64 {
+  var furthest = 0.0
+  for step in 0..=2000 {
+    (t, rest) = (F64(step) / 2000.0, F64(2000 - step) / 2000.0)
+    var x = 0.0, y = 0.0
+    for index, weight in [rest.powi(3), 3.0 * rest * rest * t, 3.0 * rest * t * t, t.powi(3)] {
+      x += weight * F64(controls[index].0)
+      y += weight * F64(controls[index].1)
+    }
+
+    furthest = max(furthest, y.hypot(x - x.clamp(0.0, F64(controls[3].0))))
+  }
+
+  furthest
+}
 
 test "any one point that's moved by 0.002 mm, lost or out of turn is caught" {
   pairs = [

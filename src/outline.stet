@@ -55,3 +55,19 @@ pub fn Outline.at(self, part: Size, t: F64) -> Vec2<F64> {
       + points[3 * part + 3].vector().scale(t * t * t)
   }
 }
+
+// The most that the pen accelerates in one of those parts, with `t` as the time.
+pub fn Outline.max_acceleration(self, part: Size) -> F64 {
+  require part < @part_count()
+
+  match self {
+    :lines(_) => 0.0
+    :circle(circle) => F64(circle.radius) * tau * tau
+    :curves(points) => {
+      // A cubic's acceleration changes steadily, so it's greatest at one end.
+      (a, b) = (points[3 * part].vector(), points[3 * part + 1].vector())
+      (c, d) = (points[3 * part + 2].vector(), points[3 * part + 3].vector())
+      6.0 * max((a - b.scale(2.0) + c).length(), (b - c.scale(2.0) + d).length())
+    }
+  }
+}

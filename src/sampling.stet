@@ -12,8 +12,9 @@ const max_rounding = 0.75
 // How far a curve may bow away from the straight stitch that stands for it.
 const max_bow = 50.0
 
-// A stitch is compared with the drawing at this many steps along it.
-const probe_count = 16
+// A stitch is compared with the drawing in steps so short that the pen can stray only this much
+// further between them.
+const max_unseen = 0.25
 
 pub table Fault | message: Str {
   incomplete    | "the sampler's points don't run from this outline's start to its end"
@@ -112,6 +113,11 @@ fn check_step(outline: Outline, part: Size, from: Sample, to: Sample, stitch_len
   // This is in half micrometres, and allows `max_rounding` at each end.
   longest = 2 * stitch_length + 3
   if 4 * from.point.distance_squared(to.point) > longest * longest { fail Fault.too_long }
+
+  // While `t` goes on by h, the pen stays within acceleration * h² / 8 of a straight path.
+  steps_per_part = (outline.max_acceleration(part) / (8.0 * max_unseen)).sqrt()
+  probe_count = ((end - start) * steps_per_part).ceil().to_int()
+    else panic("a part is no larger than the fabric")
 
   for step in 1..probe_count {
     pen = outline.at(part, start + (end - start) * F64(step) / F64(probe_count))

@@ -168,6 +168,11 @@ fn try_design(doodles: [Doodle], stitch_length: StitchLength, hoop: Hoop = Hoop 
 
   expect rows[1..].all(row => row.line.0 != row.line.1)
 
+  // No cut is wasted, since something is sewn before the first, between each two and after the
+  // last.
+  runs_that_sew = Set.of(rows.filter(row => row.action == "sew").map(row => row.run))
+  expect runs_that_sew.size == rows.count(row => row.action == "jump") + 1
+
   old_moves = OldRouter.route(drawing.map(drawn => drawn.outline), stitch_length)
   expect rows.count(row => row.action == "jump") <= old_moves[1..].count(move => move.is_jump)
 

@@ -1,4 +1,4 @@
-import extra/ucd/breaks
+import unicode
 import ./sketch { circle, curves, lines }
 
 test "each kind of outline is read, with the number of its line" {
@@ -37,13 +37,14 @@ test "a comment doesn't hide an outline that an editor shows on the next line" {
   expect parse("line 0,0 9,0  # A bar.\u{2028}circle 5,6 1") fails BadLine { line: 1, .. }
 }
 
-// Unicode's own table says which characters start a new line.
+// By Unicode's own tables, all white space starts a new line, apart from a tab and the spaces (Zs).
 test "whatever character is in a comment, just the outlines that she sees are read" {
   for code in 0..=0xffff {
     character = Char.of(u32(code)) else continue
     text = "line 0,0 9,0  # A bar.{character}circle 5,6 1"
-    pieces = breaks.line_segments("a{character}b").list()
-    is_break = pieces.size > 1 and pieces[0].break_kind is :mandatory
+    is_break = unicode.trim("{character}").is_empty()
+      and character != '\t'
+      and unicode.category(character).label != "Zs"
 
     // Editors disagree about the rarer breaks, so a design with one may be refused.
     drawing = parse(text) catch _ {

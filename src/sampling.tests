@@ -1,4 +1,3 @@
-import arrays
 import ./sketch { circle, curves, lines, point }
 
 test "outlines become segments, and a repeated corner makes none" {
@@ -107,7 +106,7 @@ test "a stitch passes if its curve is within 0.05 mm, and never if it's over 0.0
   var passed = 0, refused = 1 << 16
   while refused - passed > 1 {
     share = (passed + refused) / 2
-    [a, b, c, d] = arrays.map(pulls, pull => pull * share / (1 << 16))
+    [a, b, c, d] = pulls.map(pull => pull * share / (1 << 16)) else panic("there are four")
     controls = [(0, 0), (length / 3 + a, b), (2 * length / 3 + c, d), (length, 0)]
     stray = furthest_from_its_stitch(controls)
     _ = checked_stitches(curves(controls), 0, samples, length) catch fault {

@@ -1,23 +1,15 @@
 # Notes
 
 ## Open questions
-- **May a stitch cross the gap between two lines that nearly touch?** The spec forbids crossing bare
-  fabric, yet asks for a tolerance. Here a gap of up to 0.3 mm, about a thread's width, isn't bare,
-  and a *link* stitch may cross it. Links count with retracing, and not toward any outline.
-- **May a link be used just to save thread?** Here it may, even between lines that are already
-  joined, as across the tip of a narrow V. A gap may be crossed twice, and hatching that's 0.3 mm
-  apart or less is crossed in many places. Otherwise there would be more retracing.
-- **Is there a shortest stitch?** Here there's none. Every sampled point is kept, and a point is
-  added where the route turns at a join, so a stitch or a link can be far under a machine's 0.1 mm
-  step. Dropping those points would move the thread, and the lengths would agree less exactly.
-- **May a link be longer than the stitch length?** Here it may, which only matters if that's set
-  below 0.3 mm. Otherwise the needle would have to go down in the gap, or the shape would be cut.
-- **How exactly must the lengths agree?** Needle points are whole micrometres, so a stitch that's
-  split at a join can gain up to 0.002 mm. That much is allowed for each split, and no more. So the
-  comparison can show two lengths that round 0.1 mm apart, and still call them the same.
-- **Must the three files be replaced together?** Here they're replaced one at a time, the stitch
-  list first. A run that's killed or can't write may leave a new list beside an old preview.
-  Otherwise each run would need a new folder.
+- **Is a detail under 0.3 mm "a line I drew"?** The machine file leaves out places that are too close
+  together, so it can drop a tiny stub or cut a tiny corner. Here rules 1, 2 and 4 are about the
+  stitch list, and the machine file is held to it by rule 6.
+- **Where do the jumps land on the way to a shape?** The ticket gives only their number. Here they
+  divide the straight line evenly, so the machine can get jumps that don't move, as when the first
+  shape starts at the centre.
+- **What if FILE only turns out to be one of the other files once they exist?** That takes a link to
+  a folder that the run makes, or a disk that ignores case. It's still refused with exit 2, and
+  nothing is overwritten by it, but the other three files have been written by then.
 
 ## Rules that must always hold
 1. Every line I drew gets sewn.
@@ -26,8 +18,18 @@
 4. With jumps and retracing set aside, each outline takes the same length of thread as it did on the
    old route.
 5. If the old sampler's points don't follow my drawing, I get an error and no stitch list.
+6. Read back, the machine file sews the stitch list, unmirrored and with the same cuts: neither's
+   stitches stray over 0.5 mm from the other's, however long the design.
+7. The needle never leaves the hoop, even while jumping.
+8. No stitch in the machine file that moves is under 0.3 mm.
 
 ## Other rules
+- A gap of up to 0.3 mm isn't bare fabric, and a link may cross it, even twice, or just to save
+  thread between lines that are already joined. Links count toward no outline.
+- The stitch list has no shortest stitch.
+- The comparison can show two lengths that round 0.1 mm apart, and still call them the same.
+- Files are replaced one at a time, the stitch list first and the machine file last. A run that's
+  killed or can't write may leave new files beside old ones, and prints no summary.
 - A gap is measured between stitches, which may cut a curve's bend by 0.05 mm. So two curves always
   touch if they're drawn within 0.19 mm, and never if they're more than 0.41 mm apart.
 - A gap is measured to a rounded point, so one between 0.299 and 0.301 mm may or may not touch.
@@ -42,3 +44,11 @@
 - Coordinates are rounded to 0.001 mm. A design with no outlines is refused, and so is one with an
   outline that's too small to make a stitch.
 - The output folder is made if it's missing. A run that would replace the design is refused.
+- The machine file's own folder isn't made, unless it's the output folder. Its line of the summary is
+  only printed, and isn't in comparison.txt.
+- Every rounding for the machine file sends a half toward the design's larger x or y: a place, the
+  middle of a long stitch, the hoop's centre and a jump. The design is never turned to fit the hoop.
+- A lock runs along the first or last stitch as it is after splitting. The count of stitches includes
+  the locks, and the stitch that sinks the needle in each shape.
+- The machine file's label is FILE's name with its extension, and has a `_` for each byte that isn't
+  printable ASCII. The file holds at most 9,999,999 records, including its end.

@@ -2,6 +2,7 @@
 import ./geometry { Point }
 import ./moves { Kind, Move }
 import ./outline { Circle, Outline }
+import ./place { Place }
 import ./segment { Segment }
 
 pub fn point(x: Int, y: Int) -> Point { Point { x, y } }
@@ -20,3 +21,6 @@ pub fn stitch(from: (Int, Int), to: (Int, Int), outline: Size = 0) -> Segment {
 pub fn move(from: (Int, Int), to: (Int, Int), kind: Kind) -> Move {
   Move { from: point(from.0, from.1), to: point(to.0, to.1), kind }
 }
+
+// These are on the machine's grid, so they're in tenths of a millimetre.
+pub fn places(pairs: [(Int, Int)]) -> List<Place> { pairs.map(((x, y)) => Place { x, y }) }

@@ -1,0 +1,29 @@
+// The machine's grid, whose unit is 0.1 mm. As in the design, y runs down the page.
+import ./geometry { Point }
+
+pub type Tenths = Int where -100_000 <= it <= 100_000
+pub data Place { x: Tenths, y: Tenths }
+
+pub fn Place.nearest(point: Point) -> Place {
+  Place { x: rounded(point.x, 100), y: rounded(point.y, 100) }
+}
+
+pub fn Place.distance_squared(self, other: Place) -> Int {
+  (other.x - @x) * (other.x - @x) + (other.y - @y) * (other.y - @y)
+}
+
+// A half goes toward the larger number and not away from 0, so a design is sewn the same wherever
+// it's drawn.
+fn rounded(amount: Int, whole: Int) -> Int {
+  require 0 < whole
+
+  (2 * amount + whole).floor_div(2 * whole)
+}
+
+test rounded {
+  49, 100   => 0
+  50, 100   => 1
+  -50, 100  => 0
+  -51, 100  => -1
+  -150, 100 => -1
+}

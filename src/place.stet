@@ -4,6 +4,9 @@ import ./geometry { Point }
 pub type Tenths = Int where -100_000 <= it <= 100_000
 pub data Place { x: Tenths, y: Tenths }
 
+// The furthest that a stitch or a jump can go in x or in y.
+pub const max_reach = 121
+
 pub fn Place.nearest(point: Point) -> Place {
   Place { x: rounded(point.x, 100), y: rounded(point.y, 100) }
 }
@@ -11,6 +14,21 @@ pub fn Place.nearest(point: Point) -> Place {
 pub fn Place.distance_squared(self, other: Place) -> Int {
   (other.x - @x) * (other.x - @x) + (other.y - @y) * (other.y - @y)
 }
+
+// The larger of the distances in x and in y.
+pub fn Place.reach_to(self, other: Place) -> Int { max((other.x - @x).abs(), (other.y - @y).abs()) }
+
+// The place that's `part / whole` of the way to the other, rounded.
+pub fn Place.toward(self, other: Place, part: Int, whole: Int) -> Place {
+  require 0 < whole, 0 <= part <= whole
+
+  Place {
+    x: @x + rounded((other.x - @x) * part, whole),
+    y: @y + rounded((other.y - @y) * part, whole),
+  }
+}
+
+pub fn Place.halfway_to(self, other: Place) -> Place { @toward(other, 1, 2) }
 
 // A half goes toward the larger number and not away from 0, so a design is sewn the same wherever
 // it's drawn.

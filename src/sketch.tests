@@ -4,6 +4,7 @@ import ./moves { Kind, Move }
 import ./outline { Circle, Outline }
 import ./place { Place }
 import ./segment { Segment }
+import ./strokes { Purpose, Stroke }
 
 pub fn point(x: Int, y: Int) -> Point { Point { x, y } }
 pub fn points(pairs: [(Int, Int)]) -> List<Point> { pairs.map(((x, y)) => point(x, y)) }
@@ -20,6 +21,20 @@ pub fn stitch(from: (Int, Int), to: (Int, Int), outline: Size = 0) -> Segment {
 
 pub fn move(from: (Int, Int), to: (Int, Int), kind: Kind) -> Move {
   Move { from: point(from.0, from.1), to: point(to.0, to.1), kind }
+}
+
+// Sews each list of points as an outline of its own, and jumps from one to the next.
+pub fn route_through(shapes: [List<(Int, Int)>]) -> List<Stroke> {
+  var route = List<Stroke>(), needle: Point? = none
+  for outline, pairs in shapes {
+    for at, to in points(pairs) {
+      purpose: Purpose = if at == 0 { :jump } else { :sew(outline) }
+      if needle is some(from) { route.push(Stroke { from, to, purpose }) }
+      needle = to
+    }
+  }
+
+  route
 }
 
 // These are on the machine's grid, so they're in tenths of a millimetre.

@@ -1,0 +1,65 @@
+// Turns the stitch list into the steps that a machine's needle takes in its hoop.
+import ./geometry { Point }
+import ./hoop { Bounds, HoopSize }
+import ./place { Place, max_reach }
+import ./shape
+import ./strokes { Stroke }
+
+// This many jumps in a row make the machine trim the thread.
+const jumps_to_trim = 3
+
+pub data Step { to: Place, is_jump: Bool }
+
+// The needle starts at the centre of the bounds, which is the centre of the hoop.
+pub type MachineRoute { pub readonly bounds: Bounds, pub readonly steps: List<Step>, left_out: Int }
+
+pub type Refusal =
+  | too_small(Size)  // the index of the shape's first outline
+  | too_large(Bounds)
+  | too_many_steps
+
+pub fn MachineRoute.plan(route: [Stroke], size: HoopSize, max_steps: Size) -> MachineRoute {
+  var shapes = List<List<Place>>(), left_out = 0
+  for uncut in route.split_where(stroke => stroke.purpose is :jump) {
+    points = points_of(uncut)
+    kept = shape.keep_places(points)
+    if kept.size < 2 { fail Refusal.too_small(first_outline(uncut)) }
+
+    left_out += points.size - kept.size
+    shapes.push(kept)
+  }
+
+  bounds = Bounds.around(shapes)
+  if not size.fits(bounds) { fail Refusal.too_large(bounds) }
+
+  var steps = List<Step>()
+  for kept in shapes {
+    needle = steps.last()?.to else bounds.centre()
+    add_shape(edit steps, needle, shape.lock_ends(shape.split_long_stitches(kept)))
+    if steps.size > max_steps { fail Refusal.too_many_steps }
+  }
+
+  MachineRoute { bounds, steps, left_out }
+}
+
+fn points_of(uncut: [Stroke]) -> List<Point> { [uncut[0].from] + uncut.map(stroke => stroke.to) }
+
+fn first_outline(uncut: [Stroke]) -> Size {
+  uncut.filter_map(stroke => if stroke.purpose is :sew(outline) { outline } else { none }).min()
+    else panic("every shape sews something")
+}
+
+// The jumps end at the first of the places, so the first stitch only sinks the needle.
+fn add_shape(edit steps: List<Step>, needle: Place, places: [Place]) {
+  jump_count = max(needle.reach_to(places[0]).ceil_div(max_reach), jumps_to_trim)
+  for done in 0..jump_count {
+    steps.push(Step { to: needle.toward(places[0], done + 1, jump_count), is_jump: true })
+  }
+
+  for place in places { steps.push(Step { to: place, is_jump: false }) }
+}
+
+pub fn MachineRoute.summary(self) -> Text {
+  stitch_count = @steps.count(step => not step.is_jump)
+  "Machine file: {@bounds.size_text()}, stitches {stitch_count}, left out {@left_out}\n"
+}

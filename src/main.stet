@@ -1,10 +1,13 @@
-// stitch-router DESIGN FOLDER [--stitch-length MM]
+// stitch-router DESIGN FOLDER [--stitch-length MM] [--dst FILE --hoop WxH]
 import cli
 import io
 import system
 import ./comparison { Comparison }
 import ./design { Drawn }
+import ./dst
 import ./geometry { Millimetres }
+import ./hoop { HoopSize }
+import ./machine_route { MachineRoute }
 import ./old_router { OldRouter, StitchLength }
 import ./outline { Outline }
 import ./preview
@@ -24,12 +27,18 @@ data Options {
   design: cli.File,
   folder: cli.File,
   stitch_length: StitchMillimetres = 2.5,  // the longest stitch, in millimetres
-}
+  dst: cli.File?,  // also write a Tajima DST file that's ready to sew
+  hoop: HoopSize?,  // the hoop's width and height for that file, in millimetres
+} where (dst is none) == (hoop is none), "give both --dst and --hoop, or neither"
 
 type StitchMillimetres = Millimetres where 0.1 <= it <= 12, "has to be from 0.1 to 12"
 
 Options is cli.Cli {
-  design as "DESIGN", folder as "FOLDER", stitch_length as "--stitch-length MM"
+  design as "DESIGN",
+  folder as "FOLDER",
+  stitch_length as "--stitch-length MM",
+  dst as "--dst FILE",
+  hoop as "--hoop WxH"
 }
 
 table Trouble  | exit_code: u8 {
@@ -45,7 +54,8 @@ fn failure_at(line: Size, trouble: Trouble, message: Str) -> Failure {
   Failure { trouble, message: "line {line}: {message}" }
 }
 
-data Output { summary: Text, files: List<(Text, Text)> }
+data Output { summary: Text, files: List<(Text, Text)>, route: List<Stroke> }
+data MachineFile { summary: Text, bytes: List<u8> }
 
 fn read_design(file: Path) -> List<Drawn> {
   claim if succeeds {
@@ -118,6 +128,7 @@ fn route_design(drawing: [Drawn], stitch_length: StitchLength) -> Output {
       ("preview.svg", preview.svg(old_route, new_route)),
       ("comparison.txt", compared.report(drawing)),
     ],
+    route: new_route,
   }
 }
 
@@ -131,9 +142,34 @@ fn route_the_old_way(outlines: [Outline], stitch_length: StitchLength) -> List<S
   strokes.of_old(moves)
 }
 
+fn make_machine_file(route: [Stroke], drawing: [Drawn], size: HoopSize, file: Path) -> MachineFile {
+  planned = MachineRoute.plan(route, size, dst.max_steps) catch refusal {
+    fail match refusal {
+      :too_small(outline) => {
+        failure_at(
+          drawing[outline].line,
+          :bad_design,
+          "this shape is too small for a machine to sew",
+        )
+      }
+      :too_large(bounds) => Failure {
+        trouble: :bad_design,
+        message: "the design is {bounds.size_text()}, which doesn't fit a {size} hoop",
+      }
+      :too_many_steps => Failure {
+        trouble: :bad_design,
+        message: "the design needs more than the 9,999,999 records that a DST file can hold",
+      }
+    }
+  }
+
+  // A path with no name, such as "..", is a folder, so saving it will fail.
+  MachineFile { summary: planned.summary(), bytes: dst.encode(planned, file.name()?.bytes else []) }
+}
+
 fn place_of(name: Str, options: Options) -> Path { "{options.folder.path()}/{name}" }
 
-fn write(output: Output, options: Options) {
+fn write(output: Output, machine_file: MachineFile?, options: Options) {
   claim if succeeds {
     every (name, contents) in output.files {
       any io.save(path, saved, _) returned _ {
@@ -150,7 +186,8 @@ fn write(output: Output, options: Options) {
   }
 
   for (name, contents) in output.files { io.save(place_of(name, options), contents) }
-  io.with_stdout(add => add(output.summary))
+  if options.dst is some(file) and machine_file is some(made) { io.save(file.path(), made.bytes) }
+  io.with_stdout(add => add(output.summary + (machine_file?.summary else "")))
 }
 
 fn run(options: Options) {
@@ -171,11 +208,18 @@ fn run(options: Options) {
 
   claim never uses files except [files.read, io.make_folders, io.save]
   claim if succeeds {
-    last route_design returned made and write(made, options) returned _
+    last route_design returned made and write(made, _, options) returned _
   }
 
-  output = route_design(read_design(options.design.path()), options.stitch_length.units)
-  write(output, options) catch io.Error(e) {
+  drawing = read_design(options.design.path())
+  output = route_design(drawing, options.stitch_length.units)
+  machine_file = if options.dst is some(file) and options.hoop is some(size) {
+    make_machine_file(output.route, drawing, size, file.path())
+  } else {
+    none
+  }
+
+  write(output, machine_file, options) catch io.Error(e) {
     fail Failure { trouble: :cannot_write, message: "{e}" }
   }
 }

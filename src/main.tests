@@ -1,6 +1,9 @@
 // These tests run the real main on a simulated machine.
 import random
-import server/scenarios { CommandResult, read_file, run_command, write_file }
+import server/scenarios {
+  CommandResult, main_host, read_file, read_file_bytes, run_command, write_file,
+}
+import ./machine
 import ./made_up { Doodle, Hoop }
 import ./ruler
 import ./sketch
@@ -147,6 +150,93 @@ test "an old route that sews an outline which wasn't drawn is refused" {
     trouble: :failed_check,
     message: "the old route sews an outline that isn't in the design",
   }
+}
+
+const three_files: List<Text> = ["out/stitches.csv", "out/preview.svg", "out/comparison.txt"]
+
+fn has_written_nothing() -> Bool { main_host().edit_disk(disk => disk.changes_tried) == 0 }
+
+test "a machine file adds a line to the summary, and changes no other file" with scenarios {
+  (text, stitch_length, hoop, report, record_count) = each(
+    ("line 0,0 20,0\n", "2.5", "100x100", "20.0 x 0.0 mm, stitches 17, left out 0", 20),
+    (
+      "line 0,0 30,0\nline 5.1,0 5.1,20\nline 90,40 100,40\n",
+      "2.5",
+      "100x40",
+      "100.0 x 40.0 mm, stitches 44, left out 1",
+      55,
+    ),
+    (
+      "line 0,0 0.2,0 12.2,0 12.2,5\n",
+      "12",
+      "100x100",
+      "12.2 x 5.0 mm, stitches 12, left out 1",
+      15,
+    ),
+    (
+      "line -0.05,0 10.049,0\nline 0,5 0,6\n",
+      "0.1",
+      "10x10",
+      "9.9 x 5.9 mm, stitches 54, left out 75",
+      60,
+    ),
+  )
+
+  with_tool(() => {
+    write_file("design", text)
+    command = "design out --stitch-length {stitch_length}"
+    outcome = run_command("{command} --dst out/design.dst --hoop {hoop}")
+    written = three_files.map(name => read_file(name))
+    file = read_file_bytes("out/design.dst") else panic("there's no machine file")
+    expect file.starts_with("LA:design.dst      \r") and machine.follow(file).size == record_count
+
+    expect outcome
+      == CommandResult { stdout: "{run_command(command).stdout}Machine file: {report}\n" }
+    expect written == three_files.map(name => read_file(name))
+  })
+}
+
+test "a design that the machine can't sew writes nothing" with scenarios {
+  (text, message) = each(
+    (
+      "line 0,0 100.05,0 100.05,20\n",
+      "the design is 100.1 x 20.0 mm, which doesn't fit a 100x180 hoop",
+    ),
+    ("line 0,0 0,180.05\n", "the design is 0.0 x 180.1 mm, which doesn't fit a 100x180 hoop"),
+    (
+      "line 0,0 20,0\n# a dot\ncircle 30,0 0.1\n",
+      "line 3: this shape is too small for a machine to sew",
+    ),
+    (
+      "line 0,0 200,0\nline 0.1,9 0.2,9\ncircle 9,9 0.1\nline 0,9 0.1,9\n",
+      "line 2: this shape is too small for a machine to sew",
+    ),
+  )
+
+  with_tool(() => {
+    write_file("design", text)
+    expect run_command("design out --dst x.dst --hoop 100x180") == refusal(1, message)
+    expect has_written_nothing()
+  })
+}
+
+test "a machine file needs a hoop, and a hoop needs a machine file" with scenarios {
+  options =
+    each("--dst x.dst", "--hoop 100x100", "--dst x.dst --hoop 9x100", "--dst x.dst --hoop 100")
+  with_tool(() => {
+    outcome = run_command("design out {options}")
+    expect outcome.exit_code == 2 and outcome.stdout == "" and outcome.stderr.contains("--hoop")
+    expect has_written_nothing()
+  })
+}
+
+test "a machine file that can't be written exits with 3, after the other files" with scenarios {
+  file = each("missing/x.dst", "design/x.dst", "out/stitches.csv/x.dst", "out", "out/..", ".")
+  with_tool(() => {
+    outcome = run_command("design out --dst {file} --hoop 100x100")
+    expect outcome.exit_code == 3 and outcome.stdout == ""
+    expect three_files.all(name => read_file(name) is not none)
+  })
 }
 
 // Routes the doodles, and judges the stitch list that comes out by each of the spec's rules.

@@ -7,9 +7,10 @@
 - **Where do the jumps land on the way to a shape?** The ticket gives only their number. Here they
   divide the straight line evenly, so the machine can get jumps that don't move, as when the first
   shape starts at the centre.
-- **What if FILE only turns out to be one of the other files once they exist?** That takes a link to
-  a folder that the run makes, or a disk that ignores case. It's still refused with exit 2, and
-  nothing is overwritten by it, but the other three files have been written by then.
+- **What if FILE only turns out to be another of the run's files partway through?** It's still refused
+  with exit 2, and replaces nothing. But a path that leads nowhere until the output folder is made,
+  such as `out/../design.txt`, leaves that folder, empty. On a disk that ignores case, a first run
+  with `out/STITCHES.CSV` leaves the other three files.
 
 ## Rules that must always hold
 1. Every line I drew gets sewn.
@@ -46,6 +47,7 @@
 - The output folder is made if it's missing. A run that would replace the design is refused.
 - The machine file's own folder isn't made, unless it's the output folder. Its line of the summary is
   only printed, and isn't in comparison.txt.
+- FILE may be a symbolic link, but one that leads out of the output folder can't be written (exit 3).
 - Every rounding for the machine file sends a half toward the design's larger x or y: a place, the
   middle of a long stitch, the hoop's centre and a jump. The design is never turned to fit the hoop.
 - A lock runs along the first or last stitch as it is after splitting. The count of stitches includes

@@ -1,5 +1,6 @@
 // stitch-router DESIGN FOLDER [--stitch-length MM] [--dst FILE --hoop WxH]
 import cli
+import file_details
 import io
 import system
 import ./comparison { Comparison }
@@ -169,6 +170,30 @@ fn make_machine_file(route: [Stroke], drawing: [Drawn], size: HoopSize, file: Pa
 
 fn place_of(name: Str, options: Options) -> Path { "{options.folder.path()}/{name}" }
 
+fn check_machine_path(options: Options) {
+  file = options.dst?.path() else return
+  if would_replace(file, options.design.path()) {
+    fail Failure { trouble: :cannot_start, message: "the machine file would replace the design" }
+  }
+
+  for name in ["stitches.csv", "preview.svg", "comparison.txt"] {
+    if would_replace(file, place_of(name, options)) {
+      fail Failure { trouble: :cannot_start, message: "the machine file would replace {name}" }
+    }
+  }
+}
+
+// Neither has to exist yet. A path that can't be followed is reported when it's read or written.
+fn would_replace(file: Path, other: Path) -> Bool {
+  {
+    if io.is_same_file(file, other) { return true }
+    target = file_details.resolve_link(file)
+    io.is_within(target, other) and io.is_within(other, target)
+  } catch io.Error(_) {
+    false
+  }
+}
+
 fn write(output: Output, machine_file: MachineFile?, options: Options) {
   claim if succeeds {
     every (name, contents) in output.files {
@@ -179,6 +204,7 @@ fn write(output: Output, machine_file: MachineFile?, options: Options) {
   }
 
   io.make_folders(options.folder.path())
+  check_machine_path(options)  // A path such as FOLDER/../DESIGN may have led nowhere until now.
   for (name, _) in output.files {
     if io.is_same_file(options.design.path(), place_of(name, options)) {
       fail Failure { trouble: :cannot_start, message: "writing {name} would replace the design" }
@@ -186,7 +212,12 @@ fn write(output: Output, machine_file: MachineFile?, options: Options) {
   }
 
   for (name, contents) in output.files { io.save(place_of(name, options), contents) }
-  if options.dst is some(file) and machine_file is some(made) { io.save(file.path(), made.bytes) }
+  if options.dst is some(file) and machine_file is some(made) {
+    // On a disk that ignores case, two names only turn out to be one file once it exists.
+    check_machine_path(options)
+    io.save(file.path(), made.bytes)
+  }
+
   io.with_stdout(add => add(output.summary + (machine_file?.summary else "")))
 }
 
@@ -211,6 +242,7 @@ fn run(options: Options) {
     last route_design returned made and write(made, _, options) returned _
   }
 
+  check_machine_path(options)
   drawing = read_design(options.design.path())
   output = route_design(drawing, options.stitch_length.units)
   machine_file = if options.dst is some(file) and options.hoop is some(size) {

@@ -230,6 +230,23 @@ test "a machine file needs a hoop, and a hoop needs a machine file" with scenari
   })
 }
 
+test "the machine file can't be another file of the run, which is checked first" with scenarios {
+  (file, replaced) = each(
+    ("design", "the design"),
+    ("./design", "the design"),
+    ("out/stitches.csv", "stitches.csv"),
+    ("./out//preview.svg", "preview.svg"),
+    ("out/./comparison.txt", "comparison.txt"),
+  )
+
+  with_tool(() => {
+    write_file("design", each("line 0,0 20,0\n", "circle 0,0 0.1\n", "line 0,0 200,0\n"))
+    expect run_command("design out --dst {file} --hoop 100x100")
+      == refusal(2, "the machine file would replace {replaced}")
+    expect has_written_nothing()
+  })
+}
+
 test "a machine file that can't be written exits with 3, after the other files" with scenarios {
   file = each("missing/x.dst", "design/x.dst", "out/stitches.csv/x.dst", "out", "out/..", ".")
   with_tool(() => {

@@ -13,3 +13,25 @@ code=0
 "$PROGRAM" missing out 2> error || code=$?
 test "$code" = 2
 grep -q 'no such file or folder' error
+
+# The machine file may go in the folder that the run makes, or outside it.
+for file in new/rose.dst rose.dst; do
+  "$PROGRAM" design new --dst $file --hoop 70x30 > summary
+  tail -n 1 summary | grep -q '^Machine file: 70.0 x 30.0 mm, '
+done
+cmp new/rose.dst rose.dst
+
+# It replaces no other file of the run, by whatever path or link that's named.
+cp design original
+ln design hard_link
+ln -s design soft_link
+ln -s unmade/stitches.csv link_to_list
+ln -s unmade link_to_folder
+for file in hard_link soft_link link_to_list link_to_folder/preview.svg unmade/../design; do
+  code=0
+  "$PROGRAM" design unmade --dst $file --hoop 70x30 2> error || code=$?
+  test "$code" = 2
+  grep -q 'the machine file would replace' error
+  cmp design original
+  test ! -e unmade || rmdir unmade  # This fails if a file was written there.
+done

@@ -38,3 +38,20 @@ pub fn follow(file: [u8]) -> List<Record> {
 
   path
 }
+
+// A piece of thread between two trims, and the number of jumps that led to it.
+pub data Thread { jump_count: Int, stitches: List<Record> }
+
+pub fn threads(path: [Record]) -> List<Thread> {
+  var found = List<Thread>(), jump_count = 0
+  for records in path.chunks_by(record => record.is_jump) {
+    if records[0].is_jump {
+      jump_count = records.size
+    } else {
+      expect jump_count >= 3
+      found.push(Thread { jump_count, stitches: records })
+    }
+  }
+
+  found
+}

@@ -4,6 +4,7 @@ import server/scenarios {
   CommandResult, main_host, read_file, read_file_bytes, run_command, write_file,
 }
 import ./machine
+import ./machine_model { Hole }
 import ./made_up { Doodle, Hoop }
 import ./ruler
 import ./sketch
@@ -326,5 +327,103 @@ test "so do designs of every size, anywhere on the fabric" {
   for index in 0..count {
     doodles = List.filled_by(2 + rng.below(6), _ => Doodle.random(edit rng))
     try_design(doodles, stitch_lengths[index % 3], Hoop.random(edit rng, scale))
+  }
+}
+
+// Reads back the design's machine file, made for the smallest hoop that it fits.
+fn try_machine_file(text: Str, stitch_length: StitchLength) {
+  drawing = design.parse(text)
+  output = route_design(drawing, stitch_length)
+  rows = made_up.read_rows(output.files[0].1)
+  model = machine_model.sew(rows) catch small {
+    message = "line {small.design_line}: this shape is too small for a machine to sew"
+    _ = make_machine_file(output.route, drawing, HoopSize { width: 10, height: 10 }, "x") catch e {
+      expect e == Failure { trouble: :bad_design, message }
+      return
+    }
+
+    panic("a shape with one place was sewn")
+  }
+
+  size = HoopSize { width: side_for(model.width), height: side_for(model.height) }
+  made = make_machine_file(output.route, drawing, size, "x")
+  path = machine.follow(made.bytes)
+  expect_no_harm(path, rows, size)
+
+  threads = machine.threads(path)
+  expect threads.map(thread => thread.stitches.map(at => Hole { x: F64(at.x), y: F64(-at.y) }))
+    == model.shapes
+  expect threads.map(thread => thread.jump_count) == model.jump_counts()
+  expect made.summary == model.summary()
+}
+
+fn side_for(tenths: F64) -> Int {
+  max((tenths / 10.0).ceil().to_int() else panic("a design is small"), 10)
+}
+
+// The rules that must always hold, judged without the model.
+fn expect_no_harm(path: [machine.Record], rows: [made_up.Row], size: HoopSize) {
+  expect path.all(at => at.x.abs() <= 5 * size.width and at.y.abs() <= 5 * size.height)
+  for at in 1..path.size {
+    length = F64(path[at].x - path[at - 1].x).hypot(F64(path[at].y - path[at - 1].y))
+    expect path[at].is_jump or if path[at - 1].is_jump { length == 0.0 } else { length >= 3.0 }
+  }
+
+  threads = machine.threads(path)
+  expect threads.size == rows.count(row => row.action == "jump") + 1
+
+  // The sewing is laid on the stitch list so that their first places meet.
+  (start, first) = (rows[0].line.1, threads[0].stitches[0])
+  for shape in rows.chunks_by(row => row.run) {
+    listed = shape.map(row => row.line.1)
+    sewn = threads[shape[0].run].stitches.map(at => {
+      sketch.point(start.x + 100 * (at.x - first.x), start.y - 100 * (at.y - first.y))
+    })
+
+    expect made_up.stays_near(sewn, listed, 500) and made_up.stays_near(listed, sewn, 500)
+  }
+}
+
+fn try_on_machine(doodles: [Doodle], stitch_length: StitchLength, hoop: Hoop = Hoop {}) {
+  figures = doodles.map(doodle => hoop.draw(doodle)).filter(figure => figure.is_visible())
+  if figures.is_empty() { return }
+  try_machine_file(figures.map(figure => figure.text).join("\n"), stitch_length)
+}
+
+test "a machine sews a made-up design" (doodles: List<Doodle>, stitch_length: StitchLength) {
+  set_time_limit(120s)
+  try_on_machine(doodles, stitch_length)
+}
+
+test "it sews designs up to the largest hoop, with the shortest stitches and the longest" {
+  set_time_limit(120s)
+  (scale, stitch_length) = each((1, 100), (2, 290), (4, 2500), (12, 12_000), (41, 12_000))
+  var rng = random.new(scale)
+  for _ in 0..12 {
+    doodles = List.filled_by(2 + rng.below(6), _ => Doodle.random(edit rng))
+    center = sketch.point(rng.below(18_000_000) - 9_000_000, rng.below(2000) - 1000)
+    try_on_machine(doodles, stitch_length, Hoop { center, scale })
+  }
+}
+
+test "it sews scribbles whose stitches are near every limit, or refuses one that's too small" {
+  set_time_limit(120s)
+  moves = [0, 50, 149, 200, 250, 700, 1000, 11_950, 12_000]
+  var rng = random.new(3)
+  for _ in 0..300 {
+    var text = ""
+    for _ in 0..=rng.below(3) {
+      var x = 50 * rng.below(2000) - 50_000, y = 50 * rng.below(2000) - 50_000
+      text += "line {geometry.millimetres(x - 1)},{geometry.millimetres(y)}"
+      for _ in 0..2 + rng.below(8) {
+        text += " {geometry.millimetres(x)},{geometry.millimetres(y)}"
+        move = moves[rng.below(moves.size)] * (2 * rng.below(2) - 1)
+        if rng.below(2) == 0 { x += move } else { y += move }
+      }
+
+      text += "\n"
+    }
+
+    try_machine_file(text, 12_000)
   }
 }

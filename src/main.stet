@@ -85,6 +85,7 @@ fn route_design(drawing: [Drawn], stitch_length: StitchLength) -> Output {
     last strokes.of_new(checked) returned listed
       and result.files.map(file => file.0) == ["stitches.csv", "preview.svg", "comparison.txt"]
       and result.files[0].1 == stitch_list.listing(listed, drawing)
+      and result.route == listed
       and strokes.pass_on(listed, checked)
       and sampling_rules.follow_the_drawing(checked.segments, drawing.map(drawn => drawn.outline))
       and route_rules.has_no_long_stitch(checked.moves, stitch_length)
@@ -223,16 +224,22 @@ fn write(output: Output, machine_file: MachineFile?, options: Options) {
 
 fn run(options: Options) {
   // Nothing is saved but the files that passed every check, each under its own name, for this
-  // design and this stitch length.
+  // design, this stitch length and this hoop.
   claim before io.save(path, saved) {
     any read_design(file) returned drawing {
       any route_design(routed, stitch_length) returned output {
         file == options.design.path()
           and routed == drawing
           and stitch_length == options.stitch_length.units
-          and any (name, contents) in output.files {
+          and (any (name, contents) in output.files {
             path == place_of(name, options) and saved == contents.bytes
           }
+            or any make_machine_file(listed, _, size, _) returned made {
+              listed == output.route
+                and options.hoop == size
+                and options.dst?.path() == path
+                and saved == made.bytes
+            })
       }
     }
   }
@@ -240,6 +247,10 @@ fn run(options: Options) {
   claim never uses files except [files.read, io.make_folders, io.save]
   claim if succeeds {
     last route_design returned made and write(made, _, options) returned _
+  }
+
+  claim if succeeds and options.dst is some(file) {
+    any io.save(path, _, _) returned _ { path == file.path() }
   }
 
   check_machine_path(options)

@@ -29,6 +29,12 @@ pub fn HoopSize.fits(self, bounds: Bounds) -> Bool {
 pub data Bounds { low: Place, high: Place }
 
 pub fn Bounds.around(shapes: [List<Place>]) -> Bounds {
+  claim every places in shapes {
+    every place in places {
+      result.low.x <= place.x <= result.high.x and result.low.y <= place.y <= result.high.y
+    }
+  }
+
   var (low, high) = (shapes[0][0], shapes[0][0])
   for places in shapes {
     for place in places {

@@ -1,5 +1,6 @@
 // The machine's grid, whose unit is 0.1 mm. As in the design, y runs down the page.
 import ./geometry { Point }
+import ./machine_rules as rules
 
 pub type Tenths = Int where -100_000 <= it <= 100_000
 pub data Place { x: Tenths, y: Tenths }
@@ -21,6 +22,9 @@ pub fn Place.reach_to(self, other: Place) -> Int { max((other.x - @x).abs(), (ot
 // The place that's `part / whole` of the way to the other, rounded.
 pub fn Place.toward(self, other: Place, part: Int, whole: Int) -> Place {
   require 0 < whole, 0 <= part <= whole
+  claim rules.is_between(result, self, other)
+  claim if part == whole { result == other }
+  claim if @reach_to(other) * part >= 3 * whole { @reach_to(result) >= 3 }
 
   Place {
     x: @x + rounded((other.x - @x) * part, whole),
@@ -28,12 +32,20 @@ pub fn Place.toward(self, other: Place, part: Int, whole: Int) -> Place {
   }
 }
 
-pub fn Place.halfway_to(self, other: Place) -> Place { @toward(other, 1, 2) }
+pub fn Place.halfway_to(self, other: Place) -> Place {
+  claim result.x == (@x + other.x + 1).floor_div(2) and result.y == (@y + other.y + 1).floor_div(2)
+  claim if @reach_to(other) > max_reach {
+    rules.is_long_enough(self, result) and rules.is_long_enough(result, other)
+  }
+
+  @toward(other, 1, 2)
+}
 
 // A half goes toward the larger number and not away from 0, so a design is sewn the same wherever
 // it's drawn.
 fn rounded(amount: Int, whole: Int) -> Int {
   require 0 < whole
+  claim -whole < 2 * (result * whole - amount) <= whole
 
   (2 * amount + whole).floor_div(2 * whole)
 }

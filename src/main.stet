@@ -9,6 +9,7 @@ import ./dst
 import ./geometry { Millimetres }
 import ./hoop { HoopSize }
 import ./machine_route { MachineRoute }
+import ./machine_rules
 import ./old_router { OldRouter, StitchLength }
 import ./outline { Outline }
 import ./preview
@@ -145,6 +146,15 @@ fn route_the_old_way(outlines: [Outline], stitch_length: StitchLength) -> List<S
 }
 
 fn make_machine_file(route: [Stroke], drawing: [Drawn], size: HoopSize, file: Path) -> MachineFile {
+  claim if succeeds {
+    last MachineRoute.plan(given, _, _) returned sewn
+      and given == route
+      and dst.reads_back(result.bytes, sewn)
+      and every step in sewn.steps {
+        machine_rules.is_in_hoop(step.to, sewn.bounds.centre(), size)
+      }
+  }
+
   planned = MachineRoute.plan(route, size, dst.max_steps) catch refusal {
     fail match refusal {
       :too_small(outline) => {

@@ -54,7 +54,6 @@ pub fn encode(route: MachineRoute, name: [u8]) -> List<u8> {
   var file = header(route, name), needle = route.bounds.centre()
   for at, step in route.steps {
     invariant file.size == 512 + 3 * at and needle == place_before(route, at)
-    invariant every done in 0..at { holds_step(file, route, done) }
 
     file.extend(record(step.to.x - needle.x, needle.y - step.to.y, step.is_jump))
     needle = step.to

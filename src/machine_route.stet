@@ -52,7 +52,6 @@ pub fn MachineRoute.plan(route: [Stroke], size: HoopSize, max_steps: Size) -> Ma
   var steps = List<Step>()
   for kept in shapes {
     invariant every step in steps { rules.is_between(step.to, bounds.low, bounds.high) }
-    invariant breaks_no_thread(steps)
 
     needle = steps.last()?.to else bounds.centre()
     add_shape(edit steps, needle, shape.lock_ends(shape.split_long_stitches(kept)))

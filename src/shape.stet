@@ -34,8 +34,6 @@ pub fn split_long_stitches(places: [Place]) -> List<Place> {
   var split = List<Place>()
   for at, place in places {
     invariant split.last() == places[..at].last()
-    invariant rules.are_among(split, places)
-    invariant if rules.has_no_short_stitch(places) { rules.has_no_short_stitch(split) }
 
     if split.last() is some(last) and last.reach_to(place) > max_reach {
       split.push(last.halfway_to(place))

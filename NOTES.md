@@ -1,16 +1,11 @@
 # Notes
 
 ## Open questions
-- **Is a detail under 0.3 mm "a line I drew"?** The machine file leaves out places that are too close
-  together, so it can drop a tiny stub or cut a tiny corner. Here rules 1, 2 and 4 are about the
-  stitch list, and the machine file is held to it by rule 6.
-- **Where do the jumps land on the way to a shape?** The ticket gives only their number. Here they
-  divide the straight line evenly, so the machine can get jumps that don't move, as when the first
-  shape starts at the centre.
-- **What if FILE only turns out to be another of the run's files partway through?** It's still refused
-  with exit 2, and replaces nothing. But a path that leads nowhere until the output folder is made,
-  such as `out/../design.txt`, leaves that folder, empty. On a disk that ignores case, a first run
-  with `out/STITCHES.CSV` leaves the other three files.
+- **May a larger `--shortest-stitch` stray over 0.5 mm from the stitch list?** Leaving out every place
+  under the setting can cut a corner, drop a stub or stop short of a line's end by up to 2 mm. Rule 6
+  forbids that, and the ticket doesn't lift it, so here rule 6 wins. A shape that would break it keeps
+  the places that it needs, and so has some stitches under the setting. Every other shape is sewn
+  exactly as the ticket says. Would you rather loosen rule 6, or have such a design refused?
 
 ## Rules that must always hold
 1. Every line I drew gets sewn.
@@ -23,8 +18,19 @@
    stitches stray over 0.5 mm from the other's, however long the design.
 7. The needle never leaves the hoop, even while jumping.
 8. No stitch in the machine file that moves is under 0.3 mm.
+9. `--shortest-stitch` never changes the stitch list, the preview or the comparison. Leaving it out is
+   the same as giving 0.3, and at 0.3 no crowded place is ever kept.
 
 ## Other rules
+- Rules 1, 2 and 4 are about the stitch list, and the machine file is held to it by rule 6. So the
+  machine file can drop a tiny stub or cut a tiny corner.
+- Rule 6 is measured shape by shape, from every point of a stitch or a lock to the nearest point of any
+  of the other's. Exactly 0.5 mm passes.
+- In a shape that would break rule 6, a stitch that would pass over 0.5 mm from a place that it skips
+  ends at the farthest such place instead, and the setting is measured on from there. That's 0.4 mm
+  for a stitch that's split or may be locked, since those are rounded again. A place that's kept so
+  counts toward the box, and isn't counted as left out.
+- A shape that the setting leaves with one place is refused, and no place is kept to save it.
 - A gap of up to 0.3 mm isn't bare fabric, and a link may cross it, even twice, or just to save
   thread between lines that are already joined. Links count toward no outline.
 - The stitch list has no shortest stitch.
@@ -48,6 +54,12 @@
 - The machine file's own folder isn't made, unless it's the output folder. Its line of the summary is
   only printed, and isn't in comparison.txt.
 - FILE may be a symbolic link, but one that leads out of the output folder can't be written (exit 3).
+- If FILE only turns out to be another of the run's files partway through, it's still refused with
+  exit 2, and replaces nothing. But a path that leads nowhere until the output folder is made, such as
+  `out/../design.txt`, leaves that folder, empty. On a disk that ignores case, a first run with
+  `out/STITCHES.CSV` leaves the other three files.
+- The jumps to a shape divide the straight line evenly, so some may not move, as when the first shape
+  starts at the centre.
 - Every rounding for the machine file sends a half toward the design's larger x or y: a place, the
   middle of a long stitch, the hoop's centre and a jump. The design is never turned to fit the hoop.
 - A lock runs along the first or last stitch as it is after splitting. The count of stitches includes

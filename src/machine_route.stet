@@ -39,7 +39,7 @@ pub fn MachineRoute.plan(route: [Stroke], size: HoopSize, max_steps: Size) -> Ma
     invariant every places in shapes { rules.has_no_short_stitch(places) }
 
     points = points_of(uncut)
-    kept = shape.keep_places(points)
+    kept = shape.keep_places(points, shape.least_stitch)
     if kept.size < 2 { fail Refusal.too_small(first_outline(uncut)) }
 
     left_out += points.size - kept.size

@@ -12,6 +12,8 @@ pub fn Place.nearest(point: Point) -> Place {
   Place { x: rounded(point.x, 100), y: rounded(point.y, 100) }
 }
 
+pub fn Place.point(self) -> Point { Point { x: 100 * @x, y: 100 * @y } }
+
 pub fn Place.distance_squared(self, other: Place) -> Int {
   (other.x - @x) * (other.x - @x) + (other.y - @y) * (other.y - @y)
 }

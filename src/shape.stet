@@ -2,28 +2,91 @@
 import ./geometry { Point }
 import ./machine_rules as rules
 import ./place { Place, max_reach }
+import ./straying
 
-// A shorter stitch breaks the thread.
-const shortest_stitch = 3
+// A shorter stitch breaks any thread.
+pub const least_stitch = 3
+
+// The distance under which places are crowded, in tenths of a millimetre.
+pub type ShortestStitch = Int where least_stitch <= it <= 20
 
 const lock_length = 10
 
+// Rounding a stitch's middle and a lock's turn moves the thread by less than this many micrometres.
+const room_for_rounding = 100
+
+// Leaves out the crowded places, unless the machine would then stray from the stitch list.
+pub fn keep_places(points: [Point], shortest: ShortestStitch) -> List<Place> {
+  claim rules.has_no_short_stitch(result)
+
+  spaced = leave_out_crowded(points, shortest)
+
+  // A single place is refused, and the least setting can't stray, even with every rounding.
+  if spaced.size < 2 or shortest == least_stitch or is_sewn_closely(spaced, points) {
+    spaced
+  } else {
+    follow_closely(points, shortest)
+  }
+}
+
 // Rounds the points, and leaves out each that's too near the last one kept.
-pub fn keep_places(points: [Point]) -> List<Place> {
+fn leave_out_crowded(points: [Point], shortest: ShortestStitch) -> List<Place> {
   claim rules.has_no_short_stitch(result)
 
   var kept = List<Place>()
   for point in points {
     place = Place.nearest(point)
-    if kept.last() is some(last)
-        and last.distance_squared(place) < shortest_stitch * shortest_stitch {
-      continue
-    }
+    if kept.last() is some(last) and is_crowded(last, place, shortest) { continue }
 
     kept.push(place)
   }
 
   kept
+}
+
+fn is_crowded(last: Place, place: Place, shortest: ShortestStitch) -> Bool {
+  last.distance_squared(place) < shortest * shortest
+}
+
+fn is_sewn_closely(kept: [Place], points: [Point]) -> Bool {
+  sewn = lock_ends(split_long_stitches(kept)).map(place => place.point())
+  straying.stays_near(points, sewn) and straying.stays_near(sewn, points)
+}
+
+// Leaves out a crowded place only if the stitch that skips it passes close by.
+fn follow_closely(points: [Point], shortest: ShortestStitch) -> List<Place> {
+  claim rules.has_no_short_stitch(result)
+
+  var kept: List<Place> = [Place.nearest(points[0])], at = 0
+  loop {
+    at = next_to_keep(points, at, shortest) else return kept
+    kept.push(Place.nearest(points[at]))
+  }
+}
+
+// Where the stitch from the point at `start` ends, or none if the shape can end there.
+fn next_to_keep(points: [Point], start: Size, shortest: ShortestStitch) -> Size? {
+  (from, later) = (Place.nearest(points[start]), points[start + 1..])
+  var end = try (later.find_where(point => not is_crowded(from, Place.nearest(point), shortest))
+    else farthest_stray(later, from, from, straying.limit))
+
+  loop {
+    to = Place.nearest(later[end])
+    may_be_last = to.point().distance(points[points.size - 1]) <= F64(straying.limit)
+    is_rounded_again = start == 0 or may_be_last or from.reach_to(to) > max_reach
+    leeway = if is_rounded_again { straying.limit - room_for_rounding } else { straying.limit }
+    end = farthest_stray(later[..end], from, to, leeway) else return start + 1 + end
+  }
+}
+
+// The skipped point that's farthest from the stitch, if it's more than `leeway` micrometres away.
+fn farthest_stray(skipped: [Point], from: Place, to: Place, leeway: Int) -> Size? {
+  at = try skipped.find_max_by(point => straying.gap_squared(point, from.point(), to.point()))
+  if straying.gap_squared(skipped[at], from.point(), to.point()) > leeway * leeway {
+    at
+  } else {
+    none
+  }
 }
 
 // One split is enough, since a stitch is at most 12 mm before rounding and leaving places out.

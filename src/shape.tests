@@ -1,17 +1,55 @@
 import ./sketch { places, points }
 
 test "places are rounded before they're compared" {
-  expect keep_places(points([(-50, -51), (250, -149)])) == places([(0, -1), (3, -1)])
-  expect keep_places(points([(-50, 0), (249, 0), (-250, 0)])) == places([(0, 0)])
+  expect keep_places(points([(-50, -51), (250, -149)]), 3) == places([(0, -1), (3, -1)])
+  expect keep_places(points([(-50, 0), (249, 0), (-250, 0)]), 3) == places([(0, 0)])
 }
 
 test "a place is measured from the last one kept, and not from the one before it" {
   creeping = List.filled_by(9, at => (at * 100, 0))
-  expect keep_places(points(creeping)) == places([(0, 0), (3, 0), (6, 0)])
+  expect keep_places(points(creeping), 3) == places([(0, 0), (3, 0), (6, 0)])
 }
 
 test "the distance is measured in a straight line" {
-  expect keep_places(points([(0, 0), (200, 200), (100, 300)])) == places([(0, 0), (1, 3)])
+  expect keep_places(points([(0, 0), (200, 200), (100, 300)]), 3) == places([(0, 0), (1, 3)])
+}
+
+test "a place at exactly the setting is kept, and one that's just under it is left out" {
+  shortest = each(3..=20)
+  creeping = List.filled_by(2 * shortest + 1, at => (at * 100, 0))
+  expect keep_places(points(creeping), shortest)
+    == places([(0, 0), (shortest, 0), (2 * shortest, 0)])
+}
+
+test "a line may stop 0.5 mm short of its end, and no more" {
+  expect keep_places(points([(0, 0), (5000, 0), (5500, 0)]), 20) == places([(0, 0), (50, 0)])
+  expect keep_places(points([(0, 0), (5000, 0), (5501, 0)]), 20)
+    == places([(0, 0), (50, 0), (55, 0)])
+}
+
+test "a corner is kept if it would be cut by over 0.5 mm, and the setting counts on from it" {
+  bend = [(0, 0), (1000, 0), (2000, 0), (3000, 0), (3000, 1000), (3000, 2000), (3000, 3000)]
+  expect keep_places(points(bend + [(3000, 4000)]), 20)
+    == places([(0, 0), (20, 0), (30, 0), (30, 20), (30, 40)])
+}
+
+test "a stub that's sewn out and back is kept if it's over 0.5 mm" {
+  height = each(500, 501)
+  stub = [(0, 0), (3000, 0), (6000, 0), (6000, height), (6000, 0), (9000, 0), (12_000, 0)]
+  tip = if height > 500 { places([(60, 5)]) } else { [] }
+  expect keep_places(points(stub), 10)
+    == places([(0, 0), (30, 0), (60, 0)]) + tip + places([(90, 0), (120, 0)])
+}
+
+test "nothing more is kept where another of the shape's stitches is near enough" {
+  // The square is left open by 1 mm, so the middle of the gap is 0.5 mm from each side of it.
+  gap = each(1000, 1100)
+  square = [(0, 0), (5000, 0), (5000, 5000), (0, 5000), (0, gap), (0, 0)]
+  expect keep_places(points(square), 20).size == if gap == 1000 { 5 } else { 6 }
+}
+
+test "a shape that the setting leaves with one place isn't given another" {
+  expect keep_places(points([(0, 0), (1900, 0)]), 20) == places([(0, 0)])
 }
 
 test "a stitch is split only if it goes over 12.1 mm in x or in y" {

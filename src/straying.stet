@@ -12,6 +12,17 @@ const radius = F64(limit) + 0.000_001
 // Stitches are only compared with those that share a square of this size.
 const cell_size = 2000
 
+// The square of the distance from a point to the stitch from `a` to `b`, rounded up.
+pub fn gap_squared(point: Point, a: Point, b: Point) -> Int {
+  along = (point.x - a.x) * (b.x - a.x) + (point.y - a.y) * (b.y - a.y)
+  length_squared = a.distance_squared(b)
+  if along <= 0 { return a.distance_squared(point) }
+  if along >= length_squared { return b.distance_squared(point) }
+
+  // By Pythagoras, less the square of the distance along the stitch.
+  a.distance_squared(point) - Int(i128(along) * i128(along) / i128(length_squared))
+}
+
 // Whether every point along the path is within the limit of some stitch of the other.
 pub fn stays_near(path: [Point], other: [Point]) -> Bool {
   var grid = Map<(Int, Int), List<Size>>()

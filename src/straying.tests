@@ -19,6 +19,15 @@ test "a stitch can stray in its middle, though both of its ends are on the other
   expect is_near([(0, 0), (width, 0)], arch) == (width == 1000)
 }
 
+test "a gap is measured to the nearest point of the stitch" {
+  (a, b) = (point(0, 0), point(3000, 4000))
+  expect gap_squared(point(1100, 2300), a, b) == 500 * 500
+  expect gap_squared(point(-30, -40), a, b) == 50 * 50
+  expect gap_squared(point(3000, 4070), a, b) == 70 * 70
+  expect gap_squared(point(30, 40), a, a) == 50 * 50
+  expect gap_squared(point(1, 0), a, b) == 1
+}
+
 // How far the path gets from the other, to within 1% of its longest stitch.
 fn measure(path: [Point], other: [Point]) -> F64 {
   var farthest = 0.0

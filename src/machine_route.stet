@@ -3,7 +3,7 @@ import ./geometry { Point }
 import ./hoop { Bounds, HoopSize }
 import ./machine_rules as rules
 import ./place { Place, max_reach }
-import ./shape
+import ./shape { ShortestStitch }
 import ./strokes { Stroke }
 
 // This many jumps in a row make the machine trim the thread.
@@ -29,7 +29,12 @@ pub type Refusal =
   | too_large(Bounds)
   | too_many_steps
 
-pub fn MachineRoute.plan(route: [Stroke], size: HoopSize, max_steps: Size) -> MachineRoute {
+pub fn MachineRoute.plan(
+  route: [Stroke],
+  size: HoopSize,
+  max_steps: Size,
+  shortest: ShortestStitch = shape.least_stitch,
+) -> MachineRoute {
   claim if succeeds {
     every step in result.steps { rules.is_in_hoop(step.to, result.bounds.centre(), size) }
   }
@@ -39,7 +44,7 @@ pub fn MachineRoute.plan(route: [Stroke], size: HoopSize, max_steps: Size) -> Ma
     invariant every places in shapes { rules.has_no_short_stitch(places) }
 
     points = points_of(uncut)
-    kept = shape.keep_places(points, shape.least_stitch)
+    kept = shape.keep_places(points, shortest)
     if kept.size < 2 { fail Refusal.too_small(first_outline(uncut)) }
 
     left_out += points.size - kept.size

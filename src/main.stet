@@ -1,4 +1,4 @@
-// stitch-router DESIGN FOLDER [--stitch-length MM] [--dst FILE --hoop WxH]
+// stitch-router DESIGN FOLDER [--stitch-length MM] [--dst FILE --hoop WxH [--shortest-stitch MM]]
 import cli
 import file_details
 import io
@@ -17,6 +17,7 @@ import ./route { Route }
 import ./route_rules
 import ./sampling
 import ./sampling_rules
+import ./shape { ShortestStitch }
 import ./stitch_list
 import ./strokes { Stroke }
 
@@ -31,16 +32,24 @@ data Options {
   stitch_length: StitchMillimetres = 2.5,  // the longest stitch, in millimetres
   dst: cli.File?,  // also write a Tajima DST file that's ready to sew
   hoop: HoopSize?,  // the hoop's width and height for that file, in millimetres
-} where (dst is none) == (hoop is none), "give both --dst and --hoop, or neither"
+  // leave out that file's places that are under this many millimetres from the
+  // last one kept, unless it would then stray over 0.5 mm from the stitch list:
+  // 0.3 to 2, in whole tenths (0.3 by default)
+  shortest_stitch: ShortestMillimetres?,
+}
+  where (dst is none) == (hoop is none), "give both --dst and --hoop, or neither",
+    shortest_stitch is none or dst is not none, "--shortest-stitch needs --dst and --hoop"
 
 type StitchMillimetres = Millimetres where 0.1 <= it <= 12, "has to be from 0.1 to 12"
+type ShortestMillimetres = Decimal(1) where 0.3 <= it <= 2, "has to be from 0.3 to 2"
 
 Options is cli.Cli {
   design as "DESIGN",
   folder as "FOLDER",
   stitch_length as "--stitch-length MM",
   dst as "--dst FILE",
-  hoop as "--hoop WxH"
+  hoop as "--hoop WxH",
+  shortest_stitch as "--shortest-stitch MM"
 }
 
 table Trouble  | exit_code: u8 {
@@ -145,17 +154,24 @@ fn route_the_old_way(outlines: [Outline], stitch_length: StitchLength) -> List<S
   strokes.of_old(moves)
 }
 
-fn make_machine_file(route: [Stroke], drawing: [Drawn], size: HoopSize, file: Path) -> MachineFile {
+fn make_machine_file(
+  route: [Stroke],
+  drawing: [Drawn],
+  size: HoopSize,
+  shortest: ShortestStitch,
+  file: Path,
+) -> MachineFile {
   claim if succeeds {
-    last MachineRoute.plan(given, _, _) returned sewn
+    last MachineRoute.plan(given, _, _, least) returned sewn
       and given == route
+      and least == shortest
       and dst.reads_back(result.bytes, sewn)
       and every step in sewn.steps {
         machine_rules.is_in_hoop(step.to, sewn.bounds.centre(), size)
       }
   }
 
-  planned = MachineRoute.plan(route, size, dst.max_steps) catch refusal {
+  planned = MachineRoute.plan(route, size, dst.max_steps, shortest) catch refusal {
     fail match refusal {
       :too_small(outline) => {
         failure_at(
@@ -234,7 +250,7 @@ fn write(output: Output, machine_file: MachineFile?, options: Options) {
 
 fn run(options: Options) {
   // Nothing is saved but the files that passed every check, each under its own name, for this
-  // design, this stitch length and this hoop.
+  // design, this stitch length, this hoop and this shortest stitch.
   claim before io.save(path, saved) {
     any read_design(file) returned drawing {
       any route_design(routed, stitch_length) returned output {
@@ -244,9 +260,10 @@ fn run(options: Options) {
           and (any (name, contents) in output.files {
             path == place_of(name, options) and saved == contents.bytes
           }
-            or any make_machine_file(listed, _, size, _) returned made {
+            or any make_machine_file(listed, _, size, shortest, _) returned made {
               listed == output.route
                 and options.hoop == size
+                and shortest == (options.shortest_stitch?.units else 3)
                 and options.dst?.path() == path
                 and saved == made.bytes
             })
@@ -267,7 +284,8 @@ fn run(options: Options) {
   drawing = read_design(options.design.path())
   output = route_design(drawing, options.stitch_length.units)
   machine_file = if options.dst is some(file) and options.hoop is some(size) {
-    make_machine_file(output.route, drawing, size, file.path())
+    shortest = options.shortest_stitch?.units else shape.least_stitch
+    make_machine_file(output.route, drawing, size, shortest, file.path())
   } else {
     none
   }

@@ -222,12 +222,107 @@ test "a design that the machine can't sew writes nothing" with scenarios {
 }
 
 test "a machine file needs a hoop, and a hoop needs a machine file" with scenarios {
-  options =
-    each("--dst x.dst", "--hoop 100x100", "--dst x.dst --hoop 9x100", "--dst x.dst --hoop 100")
+  options = each(
+    "--dst x.dst",
+    "--hoop 100x100",
+    "--dst x.dst --hoop 9x100",
+    "--dst x.dst --hoop 100",
+    "--dst x.dst --shortest-stitch 1",
+    "--hoop 100x100 --shortest-stitch 1",
+  )
   with_tool(() => {
     outcome = run_command("design out {options}")
     expect outcome.exit_code == 2 and outcome.stdout == "" and outcome.stderr.contains("--hoop")
     expect has_written_nothing()
+  })
+}
+
+test "the shortest stitch changes only the machine file and its line" with scenarios {
+  (text, stitch_length, hoop, shortest, report) = each(
+    ("line 0,0 20,0", "0.1", "100x100", "1", "20.0 x 0.0 mm, stitches 29, left out 180"),
+    ("circle 0,0 12", "0.4", "100x100", "1.0", "24.0 x 24.0 mm, stitches 72, left out 126"),
+    (
+      "line 0,0 0.6,0.8 1.2,1.6 1.5,2 1.8,2.4 7.8,10.4",
+      "2.5",
+      "100x100",
+      "1",
+      "7.8 x 10.4 mm, stitches 16, left out 1",
+    ),
+    (
+      "line 0,0 1.5,0 13.5,0 13.5,5",
+      "12",
+      "100x100",
+      "2",
+      "13.5 x 5.0 mm, stitches 12, left out 1",
+    ),
+    (
+      "line 0,0 30,0\nline 5.3,0 5.3,20\nline 90,40 100,40",
+      "2.5",
+      "100x40",
+      "0.5",
+      "100.0 x 40.0 mm, stitches 44, left out 1",
+    ),
+    // The end is kept, though it's crowded, or 1.5 mm of the line would go unsewn.
+    ("line 0,0 21.5,0", "0.1", "100x100", "2", "21.5 x 0.0 mm, stitches 20, left out 204"),
+  )
+
+  with_tool(() => {
+    write_file("design", text)
+    command = "design out --stitch-length {stitch_length}"
+    outcome = run_command("{command} --dst x.dst --hoop {hoop} --shortest-stitch {shortest}")
+    written = three_files.map(name => read_file(name))
+    expect outcome
+      == CommandResult { stdout: "{run_command(command).stdout}Machine file: {report}\n" }
+    expect written == three_files.map(name => read_file(name))
+  })
+}
+
+test "the shortest stitch is 0.3 mm unless it's given" with scenarios {
+  with_tool(() => {
+    command = "design out --stitch-length 0.1 --dst x.dst --hoop 100x100"
+    (outcome, file) = (run_command(command), read_file_bytes("x.dst"))
+    expect outcome.exit_code == 0
+    expect run_command("{command} --shortest-stitch {each("0.3", "0.30")}") == outcome
+    expect read_file_bytes("x.dst") == file
+  })
+}
+
+test "a shape that the shortest stitch leaves with one place writes nothing" with scenarios {
+  with_tool(() => {
+    write_file("design", "line 0,0 20,0\n# a speck\nline 30,0 30.3,0\n")
+    expect run_command("design out --dst x.dst --hoop 100x100 --shortest-stitch 0.4")
+      == refusal(1, "line 3: this shape is too small for a machine to sew")
+    expect has_written_nothing()
+  })
+}
+
+test "a crowded place that has to be kept has to fit the hoop" with scenarios {
+  with_tool(() => {
+    write_file("design", "line 0,0 10,0 11,0\n")
+    expect run_command("design out --dst x.dst --hoop 10x10 --shortest-stitch 2")
+      == refusal(1, "the design is 11.0 x 0.0 mm, which doesn't fit a 10x10 hoop")
+    expect has_written_nothing()
+  })
+}
+
+test "a wrong shortest stitch, or one with no machine file, writes nothing" with scenarios {
+  options = if each(true, false) {
+    "{each("0.2", "2.1", "0", "-1", "0.55", "1.0001", "short", "nan")} --dst x.dst --hoop 100x100"
+  } else {
+    each("1", "0.3")
+  }
+
+  with_tool(() => {
+    outcome = run_command("design out --shortest-stitch {options}")
+    expect outcome.exit_code == 2 and outcome.stdout == ""
+    expect outcome.stderr.contains("--shortest-stitch") and has_written_nothing()
+  })
+}
+
+test "the help describes the shortest stitch" with scenarios {
+  with_tool(() => {
+    help = run_command("--help").stdout
+    expect help.contains("--shortest-stitch MM") and help.contains("(0.3 by default)")
   })
 }
 
@@ -337,7 +432,13 @@ fn try_machine_file(text: Str, stitch_length: StitchLength) {
   rows = made_up.read_rows(output.files[0].1)
   model = machine_model.sew(rows) catch small {
     message = "line {small.design_line}: this shape is too small for a machine to sew"
-    _ = make_machine_file(output.route, drawing, HoopSize { width: 10, height: 10 }, "x") catch e {
+    _ = make_machine_file(
+      output.route,
+      drawing,
+      HoopSize { width: 10, height: 10 },
+      3,
+      "x",
+    ) catch e {
       expect e == Failure { trouble: :bad_design, message }
       return
     }
@@ -346,7 +447,7 @@ fn try_machine_file(text: Str, stitch_length: StitchLength) {
   }
 
   size = HoopSize { width: side_for(model.width), height: side_for(model.height) }
-  made = make_machine_file(output.route, drawing, size, "x")
+  made = make_machine_file(output.route, drawing, size, 3, "x")
   path = machine.follow(made.bytes)
   expect_no_harm(path, rows, size)
 

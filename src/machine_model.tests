@@ -12,9 +12,10 @@ pub data TooSmall { design_line: Int }
 fn nearest(x: F64, y: F64) -> Hole { Hole { x: (x + 0.5).floor(), y: (y + 0.5).floor() } }
 fn distance(a: Hole, b: Hole) -> F64 { (b.x - a.x).hypot(b.y - a.y) }
 
-pub fn sew(rows: [Row]) -> Sewing {
+// Leaves out every place that's under `shortest` from the last one kept, however far that strays.
+pub fn sew(rows: [Row], shortest: Int) -> Sewing {
   var kept = List<List<Hole>>()
-  for shape in rows.chunks_by(row => row.run) { kept.push(keep(shape)) }
+  for shape in rows.chunks_by(row => row.run) { kept.push(keep(shape, shortest)) }
 
   all = kept.flat_map(holes => holes)
   (across, down) = (all.sorted_by(hole => hole.x), all.sorted_by(hole => hole.y))
@@ -28,11 +29,11 @@ pub fn sew(rows: [Row]) -> Sewing {
   Sewing { shapes, width: right - left, height: bottom - top, left_out: rows.size - all.size }
 }
 
-fn keep(shape: [Row]) -> List<Hole> {
+fn keep(shape: [Row], shortest: Int) -> List<Hole> {
   holes = shape.map(row => nearest(F64(row.line.1.x) / 100.0, F64(row.line.1.y) / 100.0))
   var kept: List<Hole> = [holes[0]]
   for hole in holes {
-    if distance(kept[kept.size - 1], hole) >= 3.0 { kept.push(hole) }
+    if distance(kept[kept.size - 1], hole) >= F64(shortest) { kept.push(hole) }
   }
 
   if kept.size == 1 {
@@ -86,4 +87,61 @@ pub fn Sewing.jump_counts(self) -> List<Int> {
 pub fn Sewing.summary(self) -> Text {
   size = "{(@width / 10.0).to_fixed(1)} x {(@height / 10.0).to_fixed(1)} mm"
   "Machine file: {size}, stitches {@shapes.sum(holes => holes.size)}, left out {@left_out}\n"
+}
+
+// For each shape, whether neither's stitches stray over 0.5 mm from the other's, at any point along
+// them. The whole sewing is laid on the stitch list so that their first places meet.
+pub fn are_close(shapes: [List<Hole>], rows: [Row]) -> List<Bool> {
+  (start, first) = (nearest(exact(rows[0]).x, exact(rows[0]).y), shapes[0][0])
+  rows.chunks_by(row => row.run).map(shape => {
+    listed = shape.map(row => exact(row))
+    sewn = shapes[shape[0].run].map(hole => {
+      Hole { x: start.x + hole.x - first.x, y: start.y + hole.y - first.y }
+    })
+
+    stays_near(sewn, listed) and stays_near(listed, sewn)
+  })
+}
+
+fn exact(row: Row) -> Hole {
+  Hole { x: F64(row.line.1.x) / 100.0, y: F64(row.line.1.y) / 100.0 }
+}
+
+fn stays_near(holes: [Hole], others: [Hole]) -> Bool {
+  var stitch = 0
+  for at in 1..holes.size {
+    stitch = follow(holes[at - 1], holes[at], others, stitch) else return false
+  }
+
+  true
+}
+
+// A line is near a stitch if both of its ends are. Otherwise each half of it is tried. Returns the
+// stitch that the line ends near, so that the next search can start there.
+fn follow(from: Hole, to: Hole, others: [Hole], start: Int) -> Int? {
+  first = try find_stitch(from, others, start)
+  last = try find_stitch(to, others, first)
+  if first == last or is_near(from, others, last) or distance(from, to) < 0.000_01 { return last }
+
+  middle = Hole { x: (from.x + to.x) / 2.0, y: (from.y + to.y) / 2.0 }
+  follow(middle, to, others, try follow(from, middle, others, first))
+}
+
+fn find_stitch(hole: Hole, others: [Hole], start: Int) -> Int? {
+  for away in 0..others.size {
+    if start + away + 1 < others.size and is_near(hole, others, start + away) {
+      return start + away
+    }
+
+    if away < start and is_near(hole, others, start - away - 1) { return start - away - 1 }
+  }
+
+  none
+}
+
+fn is_near(hole: Hole, others: [Hole], stitch: Int) -> Bool {
+  (from, to) = (others[stitch], others[stitch + 1])
+  (x, y) = (to.x - from.x, to.y - from.y)
+  share = (((hole.x - from.x) * x + (hole.y - from.y) * y) / (x * x + y * y)).clamp(0.0, 1.0)
+  distance(hole, Hole { x: from.x + share * x, y: from.y + share * y }) <= 5.000_000_01
 }

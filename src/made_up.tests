@@ -112,10 +112,10 @@ fn joined(places: [Point]) -> List<Line> {
 const stray = 62
 
 // Each search spreads out from the line that the last one found, which keeps long outlines quick.
-fn are_near(places: [Point], lines: [Line], limit: Int = stray) -> Bool {
+fn are_near(places: [Point], lines: [Line]) -> Bool {
   var last = 0
   for place in places {
-    last = find_near(place, lines, last, limit) else return false
+    last = find_near(place, lines, last, stray) else return false
   }
 
   true
@@ -141,11 +141,6 @@ fn is_near(place: Point, line: Line, limit: Int) -> Bool {
 fn ends_and_middle(line: Line) -> List<Point> {
   (from, to) = line
   [from, point((from.x + to.x) / 2, (from.y + to.y) / 2), to]
-}
-
-// Whether the stitches through these places stay within the limit of those through the others.
-pub fn stays_near(places: [Point], others: [Point], limit: Int) -> Bool {
-  are_near(joined(places).flat_map(line => ends_and_middle(line)), joined(others), limit)
 }
 
 // A row of the stitch list. `run` counts the cuts so far.

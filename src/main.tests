@@ -425,18 +425,23 @@ test "so do designs of every size, anywhere on the fabric" {
   }
 }
 
-// Reads back the design's machine file, made for the smallest hoop that it fits.
-fn try_machine_file(text: Str, stitch_length: StitchLength) {
+// Reads back the design's machine file, at 0.3 mm and at another shortest stitch.
+fn try_machine_file(text: Str, stitch_length: StitchLength, shortest: ShortestStitch) {
   drawing = design.parse(text)
   output = route_design(drawing, stitch_length)
+  for setting in [3, shortest] { try_setting(drawing, output, setting) }
+}
+
+// The file is made for the smallest hoop that it fits.
+fn try_setting(drawing: [Drawn], output: Output, shortest: ShortestStitch) {
   rows = made_up.read_rows(output.files[0].1)
-  model = machine_model.sew(rows) catch small {
+  model = machine_model.sew(rows, shortest) catch small {
     message = "line {small.design_line}: this shape is too small for a machine to sew"
     _ = make_machine_file(
       output.route,
       drawing,
       HoopSize { width: 10, height: 10 },
-      3,
+      shortest,
       "x",
     ) catch e {
       expect e == Failure { trouble: :bad_design, message }
@@ -446,16 +451,34 @@ fn try_machine_file(text: Str, stitch_length: StitchLength) {
     panic("a shape with one place was sewn")
   }
 
-  size = HoopSize { width: side_for(model.width), height: side_for(model.height) }
-  made = make_machine_file(output.route, drawing, size, 3, "x")
+  // Where the model strays, the machine keeps other places, which may be 2 mm outside its box.
+  is_close = machine_model.are_close(model.shapes, rows)
+  spare = if is_close.has(false) { 40.0 } else { 0.0 }
+  expect shortest > 3 or not is_close.has(false)
+
+  size = HoopSize { width: side_for(model.width + spare), height: side_for(model.height + spare) }
+  made = make_machine_file(output.route, drawing, size, shortest, "x")
   path = machine.follow(made.bytes)
   expect_no_harm(path, rows, size)
 
   threads = machine.threads(path)
-  expect threads.map(thread => thread.stitches.map(at => Hole { x: F64(at.x), y: F64(-at.y) }))
-    == model.shapes
+  for run, thread in threads {
+    expect not is_close[run] or from_start(holes_of(thread)) == from_start(model.shapes[run])
+  }
+
+  if is_close.has(false) { return }
+
+  expect threads.map(thread => holes_of(thread)) == model.shapes
   expect threads.map(thread => thread.jump_count) == model.jump_counts()
   expect made.summary == model.summary()
+}
+
+fn holes_of(thread: machine.Thread) -> List<Hole> {
+  thread.stitches.map(at => Hole { x: F64(at.x), y: F64(-at.y) })
+}
+
+fn from_start(holes: [Hole]) -> List<Hole> {
+  holes.map(hole => Hole { x: hole.x - holes[0].x, y: hole.y - holes[0].y })
 }
 
 fn side_for(tenths: F64) -> Int {
@@ -473,37 +496,37 @@ fn expect_no_harm(path: [machine.Record], rows: [made_up.Row], size: HoopSize) {
   threads = machine.threads(path)
   expect threads.size == rows.count(row => row.action == "jump") + 1
 
-  // The sewing is laid on the stitch list so that their first places meet.
-  (start, first) = (rows[0].line.1, threads[0].stitches[0])
-  for shape in rows.chunks_by(row => row.run) {
-    listed = shape.map(row => row.line.1)
-    sewn = threads[shape[0].run].stitches.map(at => {
-      sketch.point(start.x + 100 * (at.x - first.x), start.y - 100 * (at.y - first.y))
-    })
-
-    expect made_up.stays_near(sewn, listed, 500) and made_up.stays_near(listed, sewn, 500)
-  }
+  expect not machine_model.are_close(threads.map(thread => holes_of(thread)), rows).has(false)
 }
 
-fn try_on_machine(doodles: [Doodle], stitch_length: StitchLength, hoop: Hoop = Hoop {}) {
+fn try_on_machine(
+  doodles: [Doodle],
+  stitch_length: StitchLength,
+  shortest: ShortestStitch,
+  hoop: Hoop = Hoop {},
+) {
   figures = doodles.map(doodle => hoop.draw(doodle)).filter(figure => figure.is_visible())
   if figures.is_empty() { return }
-  try_machine_file(figures.map(figure => figure.text).join("\n"), stitch_length)
+  try_machine_file(figures.map(figure => figure.text).join("\n"), stitch_length, shortest)
 }
 
-test "a machine sews a made-up design" (doodles: List<Doodle>, stitch_length: StitchLength) {
+test "a machine sews a made-up design" (
+  doodles: List<Doodle>,
+  stitch_length: StitchLength,
+  shortest: ShortestStitch,
+) {
   set_time_limit(120s)
-  try_on_machine(doodles, stitch_length)
+  try_on_machine(doodles, stitch_length, shortest)
 }
 
 test "it sews designs up to the largest hoop, with the shortest stitches and the longest" {
   set_time_limit(120s)
   (scale, stitch_length) = each((1, 100), (2, 290), (4, 2500), (12, 12_000), (41, 12_000))
   var rng = random.new(scale)
-  for _ in 0..12 {
+  for index in 0..12 {
     doodles = List.filled_by(2 + rng.below(6), _ => Doodle.random(edit rng))
     center = sketch.point(rng.below(18_000_000) - 9_000_000, rng.below(2000) - 1000)
-    try_on_machine(doodles, stitch_length, Hoop { center, scale })
+    try_on_machine(doodles, stitch_length, [4, 7, 10, 20][index % 4], Hoop { center, scale })
   }
 }
 
@@ -511,7 +534,7 @@ test "it sews scribbles whose stitches are near every limit, or refuses one that
   set_time_limit(120s)
   moves = [0, 50, 149, 200, 250, 700, 1000, 11_950, 12_000]
   var rng = random.new(3)
-  for _ in 0..300 {
+  for index in 0..300 {
     var text = ""
     for _ in 0..=rng.below(3) {
       var x = 50 * rng.below(2000) - 50_000, y = 50 * rng.below(2000) - 50_000
@@ -525,6 +548,6 @@ test "it sews scribbles whose stitches are near every limit, or refuses one that
       text += "\n"
     }
 
-    try_machine_file(text, 12_000)
+    try_machine_file(text, 12_000, 4 + index % 17)
   }
 }

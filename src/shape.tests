@@ -1,3 +1,6 @@
+import random
+import ./machine_model { Hole }
+import ./made_up
 import ./sketch { places, points }
 
 test "places are rounded before they're compared" {
@@ -80,4 +83,48 @@ test "a lock turns at the nearest place to 1 mm, on every stitch that a machine 
       expect F64(turn.y - end.y) == (F64(y) * share + 0.5).floor()
     }
   }
+}
+
+// One row for each point, as the stitch list has for a single shape.
+fn rows_of(path: [Point]) -> List<made_up.Row> {
+  path.map(to => made_up.Row { action: "sew", line: (to, to), outline: 0, run: 0 })
+}
+
+test "a jagged shape never strays, and keeps just the ticket's places unless those would" {
+  set_time_limit(120s)
+  var rng = random.new(5), plain_count = 0, closer_count = 0
+  for _ in 0..20_000 {
+    (shortest, reach) = (4 + rng.below(17), [150, 400, 700, 1500][rng.below(4)])
+    var path = points([(rng.below(100), rng.below(100))])
+    for _ in 0..2 + rng.below(10) {
+      // Some stitches are long enough to be split, once a place before them is left out.
+      ahead = if rng.below(6) == 0 { 12_000 } else { 1 + rng.below(reach) }
+      last = path[path.size - 1]
+      path.push(
+        sketch.point(
+          last.x + ahead * [1, 1, -1][rng.below(3)],
+          last.y + rng.below(2 * reach) - reach,
+        )
+      )
+    }
+
+    (kept, rows) = (keep_places(path, shortest), rows_of(path))
+    model = machine_model.sew(rows, shortest) catch _ {
+      expect kept.size == 1
+      continue
+    }
+
+    stitches = lock_ends(split_long_stitches(kept))
+    for at in 1..stitches.size { expect stitches[at - 1].reach_to(stitches[at]) <= 121 }
+    expect machine_model.are_close([stitches.map(at => Hole { x: F64(at.x), y: F64(at.y) })], rows)
+      == [true]
+    if machine_model.are_close(model.shapes, rows) == [true] {
+      expect kept == leave_out_crowded(path, shortest) and stitches.size == model.shapes[0].size
+      plain_count += 1
+    } else {
+      closer_count += 1
+    }
+  }
+
+  expect plain_count > 5000 and closer_count > 5000
 }

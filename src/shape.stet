@@ -18,6 +18,7 @@ const room_for_rounding = 100
 // Leaves out the crowded places, unless the machine would then stray from the stitch list.
 pub fn keep_places(points: [Point], shortest: ShortestStitch) -> List<Place> {
   claim rules.has_no_short_stitch(result)
+  claim rules.are_spaced(result, shortest) or (shortest > 3 and is_sewn_closely returned false)
 
   spaced = leave_out_crowded(points, shortest)
 
@@ -31,7 +32,7 @@ pub fn keep_places(points: [Point], shortest: ShortestStitch) -> List<Place> {
 
 // Rounds the points, and leaves out each that's too near the last one kept.
 fn leave_out_crowded(points: [Point], shortest: ShortestStitch) -> List<Place> {
-  claim rules.has_no_short_stitch(result)
+  claim rules.has_no_short_stitch(result) and rules.are_spaced(result, shortest)
 
   var kept = List<Place>()
   for point in points {
@@ -59,6 +60,8 @@ fn follow_closely(points: [Point], shortest: ShortestStitch) -> List<Place> {
 
   var kept: List<Place> = [Place.nearest(points[0])], at = 0
   loop {
+    invariant at < points.size and kept.last() == Place.nearest(points[at])
+
     at = next_to_keep(points, at, shortest) else return kept
     kept.push(Place.nearest(points[at]))
   }
@@ -66,11 +69,18 @@ fn follow_closely(points: [Point], shortest: ShortestStitch) -> List<Place> {
 
 // Where the stitch from the point at `start` ends, or none if the shape can end there.
 fn next_to_keep(points: [Point], start: Size, shortest: ShortestStitch) -> Size? {
+  claim if result is some(next) {
+    next < points.size
+      and rules.is_long_enough(Place.nearest(points[start]), Place.nearest(points[next]))
+  }
+
   (from, later) = (Place.nearest(points[start]), points[start + 1..])
   var end = try (later.find_where(point => not is_crowded(from, Place.nearest(point), shortest))
     else farthest_stray(later, from, from, straying.limit))
 
   loop {
+    invariant 0 <= end < later.size and rules.is_long_enough(from, Place.nearest(later[end]))
+
     to = Place.nearest(later[end])
     may_be_last = to.point().distance(points[points.size - 1]) <= F64(straying.limit)
     is_rounded_again = start == 0 or may_be_last or from.reach_to(to) > max_reach
@@ -81,12 +91,32 @@ fn next_to_keep(points: [Point], start: Size, shortest: ShortestStitch) -> Size?
 
 // The skipped point that's farthest from the stitch, if it's more than `leeway` micrometres away.
 fn farthest_stray(skipped: [Point], from: Place, to: Place, leeway: Int) -> Size? {
+  claim if leeway >= 400 and result is some(stray) {
+    stray < skipped.size and rules.is_long_enough(from, Place.nearest(skipped[stray]))
+  }
+
   at = try skipped.find_max_by(point => straying.gap_squared(point, from.point(), to.point()))
+  proof rounding_leaves_room(from, skipped[at])
   if straying.gap_squared(skipped[at], from.point(), to.point()) > leeway * leeway {
     at
   } else {
     none
   }
+}
+
+// So a point that's kept for straying never makes a stitch that breaks the thread.
+proof fn rounding_leaves_room(from: Place, point: Point) {
+  claim if from.point().distance_squared(point) > 400 * 400 {
+    rules.is_long_enough(from, Place.nearest(point))
+  }
+
+  to = Place.nearest(point)
+  (x, y) = (to.x - from.x, to.y - from.y)
+  (right, down) = (point.x - 100 * from.x, point.y - 100 * from.y)
+  prove 100 * x - 50 <= right <= 100 * x + 50 and 100 * y - 50 <= down <= 100 * y + 50
+  prove if x * x + y * y < 9 { -2 <= x <= 2 and -2 <= y <= 2 }
+  prove if -250 <= right <= 250 { right * right <= 62_500 }
+  prove if -250 <= down <= 250 { down * down <= 62_500 }
 }
 
 // One split is enough, since a stitch is at most 12 mm before rounding and leaving places out.

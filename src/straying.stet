@@ -14,13 +14,22 @@ const cell_size = 2000
 
 // The square of the distance from a point to the stitch from `a` to `b`, rounded up.
 pub fn gap_squared(point: Point, a: Point, b: Point) -> Int {
+  claim result <= a.distance_squared(point)
+
   along = (point.x - a.x) * (b.x - a.x) + (point.y - a.y) * (b.y - a.y)
   length_squared = a.distance_squared(b)
   if along <= 0 { return a.distance_squared(point) }
   if along >= length_squared { return b.distance_squared(point) }
 
   // By Pythagoras, less the square of the distance along the stitch.
-  a.distance_squared(point) - Int(i128(along) * i128(along) / i128(length_squared))
+  a.distance_squared(point) - square_over(along, length_squared)
+}
+
+fn square_over(amount: Int, whole: Int) -> Int {
+  require 0 < amount < whole
+  claim result >= 0
+
+  Int(i128(amount) * i128(amount) / i128(whole))
 }
 
 // Whether every point along the path is within the limit of some stitch of the other.

@@ -115,8 +115,6 @@ proof fn rounding_leaves_room(from: Place, point: Point) {
   (right, down) = (point.x - 100 * from.x, point.y - 100 * from.y)
   prove 100 * x - 50 <= right <= 100 * x + 50 and 100 * y - 50 <= down <= 100 * y + 50
   prove if x * x + y * y < 9 { -2 <= x <= 2 and -2 <= y <= 2 }
-  prove if -250 <= right <= 250 { right * right <= 62_500 }
-  prove if -250 <= down <= 250 { down * down <= 62_500 }
 }
 
 // One split is enough, since a stitch is at most 12 mm before rounding and leaving places out.

@@ -343,6 +343,20 @@ test "the machine file can't be another file of the run, which is checked first"
   })
 }
 
+fn not_a_machine_file(file: Str) -> CommandResult {
+  refusal(2, "\"{file}\" isn't a machine file, so it won't be replaced")
+}
+
+test "the machine file doesn't replace another design" with scenarios {
+  with_tool(() => {
+    write_file("rose.txt", "line 0,0 20,0\n")
+    write_file("tulip.txt", "line 0,0 0,30\n")
+    outcome = run_command("rose.txt out --dst tulip.txt --hoop 100x100")
+    expect read_file("tulip.txt") == "line 0,0 0,30\n"
+    expect outcome == not_a_machine_file("tulip.txt") and has_written_nothing()
+  })
+}
+
 test "a machine file that can't be written exits with 3, after the other files" with scenarios {
   file = each("missing/x.dst", "design/x.dst", "out/stitches.csv/x.dst", "out", "out/..", ".")
   with_tool(() => {

@@ -210,6 +210,23 @@ fn check_machine_path(options: Options) {
   }
 }
 
+// Whether saving a machine file here would lose nothing but an earlier one.
+fn may_replace(file: Path) -> Bool {
+  claim never uses files except [files.read]
+  claim every contents: List<u8> {
+    if succeeds
+        and io.holds(file.display(), contents)
+        and last io.stat returned found
+        and found?.kind == :file {
+      result == (contents.is_empty() or contents.starts_with("LA:"))
+    }
+  }
+
+  if io.stat(file)?.kind != :file { return true }
+  existing = io.open(file)
+  existing.size() == 0 or existing.read_exact(0, 3) is some(start) and start == "LA:".bytes
+}
+
 // Neither has to exist yet. A path that can't be followed is reported when it's read or written.
 fn would_replace(file: Path, other: Path) -> Bool {
   {
@@ -269,6 +286,13 @@ fn run(options: Options) {
             })
       }
     }
+  }
+
+  // Apart from the three files in the folder, nothing is saved over a file of the user's.
+  claim before io.save(path, _) {
+    any name in ["stitches.csv", "preview.svg", "comparison.txt"] {
+      path == place_of(name, options)
+    } or last may_replace(checked) returned true and checked == path
   }
 
   claim never uses files except [files.read, io.make_folders, io.save]

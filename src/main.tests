@@ -357,6 +357,45 @@ test "the machine file doesn't replace another design" with scenarios {
   })
 }
 
+type Opening = Int where 0 <= it <= 3
+
+// The file starts with some or all of a machine file's first three bytes.
+test "a file is replaced just if it's empty or a machine file" (opening: Opening, rest: List<u8>)
+    with scenarios {
+  held = concat(["LA:".first_bytes(opening), rest])
+  (file, spelled) = each(("x.dst", "x.dst"), ("out/notes", "./out//notes"), ("x", "out/../x"))
+  with_tool(() => {
+    write_file(file, held)
+    outcome = run_command("design out --dst {spelled} --hoop 100x100")
+    if held.is_empty() or held.starts_with("LA:") {
+      expect outcome.exit_code == 0
+      expect read_file_bytes(file) is some(made) and machine.threads(machine.follow(made)).size == 2
+    } else {
+      expect read_file_bytes(file) == held and outcome == not_a_machine_file(spelled)
+      expect three_files.all(name => read_file(name) is none)
+    }
+  })
+}
+
+test "a file that only resembles a machine file is kept" with scenarios {
+  held = each("L", "LA", "la:x", "LA x", " LA:x", "\nLA:x", "\u{feff}LA:x", "\n", "\u{0}")
+  with_tool(() => {
+    write_file("x.dst", held)
+    expect run_command("design out --dst x.dst --hoop 100x100") == not_a_machine_file("x.dst")
+    expect read_file("x.dst") == held and has_written_nothing()
+  })
+}
+
+test "it's kept whichever of the run's calls to the disk fails" with scenarios {
+  with_tool(() => {
+    write_file("tulip.txt", "line 0,0 0,30\n")
+    call = each(0..40)
+    main_host().edit_disk(disk => { disk.failing_calls = [call] })
+    expect run_command("design out --dst tulip.txt --hoop 100x100").exit_code == 2
+    expect read_file("tulip.txt") == "line 0,0 0,30\n"
+  })
+}
+
 test "a machine file that can't be written exits with 3, after the other files" with scenarios {
   file = each("missing/x.dst", "design/x.dst", "out/stitches.csv/x.dst", "out", "out/..", ".")
   with_tool(() => {

@@ -20,6 +20,7 @@
 8. No stitch in the machine file that moves is under 0.3 mm.
 9. `--shortest-stitch` never changes the stitch list, the preview or the comparison. Leaving it out is
    the same as giving 0.3, and at 0.3 no crowded place is ever kept.
+10. The machine file never replaces an ordinary file, unless that's empty or begins with `LA:`.
 
 ## Other rules
 - Rules 1, 2 and 4 are about the stitch list, and the machine file is held to it by rule 6. So the
@@ -54,7 +55,9 @@
 - The machine file's own folder isn't made, unless it's the output folder. Its line of the summary is
   only printed, and isn't in comparison.txt.
 - FILE may be a symbolic link, but one that leads out of the output folder can't be written (exit 3).
-- If FILE only turns out to be another of the run's files partway through, it's still refused with
+- FILE is checked before the design is read, and again just before it's saved. An ordinary file there
+  that can't be read is refused (exit 2), since it might hold anything.
+- If FILE only turns out partway through to be a file that it mustn't replace, it's still refused with
   exit 2, and replaces nothing. But a path that leads nowhere until the output folder is made, such as
   `out/../design.txt`, leaves that folder, empty. On a disk that ignores case, a first run with
   `out/STITCHES.CSV` leaves the other three files.

@@ -208,6 +208,15 @@ fn check_machine_path(options: Options) {
       fail Failure { trouble: :cannot_start, message: "the machine file would replace {name}" }
     }
   }
+
+  check_replaceable(file) catch io.Error(_) {}  // That's reported when the file is to be saved.
+}
+
+fn check_replaceable(file: Path) {
+  if not may_replace(file) {
+    message = "\"{file.display()}\" isn't a machine file, so it won't be replaced"
+    fail Failure { trouble: :cannot_start, message }
+  }
 }
 
 // Whether saving a machine file here would lose nothing but an earlier one.
@@ -223,8 +232,13 @@ fn may_replace(file: Path) -> Bool {
   }
 
   if io.stat(file)?.kind != :file { return true }
-  existing = io.open(file)
-  existing.size() == 0 or existing.read_exact(0, 3) is some(start) and start == "LA:".bytes
+
+  {
+    existing = io.open(file)
+    existing.size() == 0 or (existing.read_exact(0, 3) is some(start) and start == "LA:".bytes)
+  } catch e {
+    fail Failure { trouble: :cannot_start, message: "{e}" }
+  }
 }
 
 // Neither has to exist yet. A path that can't be followed is reported when it's read or written.
@@ -259,6 +273,7 @@ fn write(output: Output, machine_file: MachineFile?, options: Options) {
   if options.dst is some(file) and machine_file is some(made) {
     // On a disk that ignores case, two names only turn out to be one file once it exists.
     check_machine_path(options)
+    check_replaceable(file.path())  // This time, a path that can't be looked at stops the run.
     io.save(file.path(), made.bytes)
   }
 

@@ -35,3 +35,20 @@ for file in hard_link soft_link link_to_list link_to_folder/preview.svg unmade/.
   cmp design original
   test ! -e unmade || rmdir unmade  # This fails if a file was written there.
 done
+
+# Nor does it replace any other file that isn't a machine file.
+printf 'line 0,0 0,30\n' > tulip
+cp tulip original
+ln tulip hard_tulip
+ln -s tulip soft_tulip
+for file in tulip hard_tulip soft_tulip unmade/../tulip; do
+  code=0
+  "$PROGRAM" design unmade --dst $file --hoop 70x30 2> error || code=$?
+  test "$code" = 2
+  grep -qF "\"$file\" isn't a machine file" error
+  cmp tulip original
+  test ! -e unmade || rmdir unmade
+done
+
+# A device isn't an ordinary file, so it isn't read.
+"$PROGRAM" design new --dst /dev/null --hoop 70x30 > summary

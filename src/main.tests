@@ -405,6 +405,35 @@ test "a machine file that can't be written exits with 3, after the other files" 
   })
 }
 
+// What a run prints after the comparison.
+fn closing_lines(arguments: Str) -> List<Text> {
+  outcome = run_command(arguments)
+  expect outcome.exit_code == 0 and outcome.stderr == ""
+  (_, some(rest)) = outcome.stdout.cut_text("on every outline.\n") else panic("there's no summary")
+  expect read_file("out/comparison.txt") is some(report)
+    and report.starts_with("{outcome.stdout.trim_suffix(rest)}\nOutline on")
+  rest.lines().map(line => copy line)
+}
+
+test "a machine file that an earlier run left in the folder is named" with scenarios {
+  with_tool(() => {
+    write_file("rose.txt", "line 0,0 20,0\n")
+    write_file("tulip.txt", "line 0,0 0,30\n")
+    for name in ["m.dst", "b.dst", "Z.DST", "a.dst.txt", "done/c.dst"] {
+      write_file("out/{name}", "LA:old\n")
+    }
+
+    expect closing_lines("rose.txt out --dst out/m.dst --hoop 100x100") == [
+      "Machine file: 20.0 x 0.0 mm, stitches 17, left out 0",
+      "Not from this run: Z.DST",
+      "Not from this run: b.dst",
+    ]
+
+    expect closing_lines("tulip.txt out")
+      == ["Not from this run: Z.DST", "Not from this run: b.dst", "Not from this run: m.dst"]
+  })
+}
+
 // Routes the doodles, and judges the stitch list that comes out by each of the spec's rules.
 fn try_design(doodles: [Doodle], stitch_length: StitchLength, hoop: Hoop = Hoop {}) {
   figures = doodles.map(doodle => hoop.draw(doodle)).filter(figure => figure.is_visible())

@@ -434,6 +434,51 @@ test "a machine file that an earlier run left in the folder is named" with scena
   })
 }
 
+// These are in the order of their bytes, and `is_named` says which a summary has to account for.
+table Neighbor | path: Str           | is_named: Bool {
+  bare         | "out/.dst"          | true
+  capital      | "out/Z.DST"         | true
+  spaced       | "out/a b.Dst"       | true
+  longer       | "out/a.dst.txt"     | false
+  plain        | "out/m.dst"         | true
+  no_dot       | "out/mdst"          | false
+  below        | "out/old.dst/m.dst" | false
+  accented     | "out/é.dsT"         | true
+  elsewhere    | "m.dst"             | false
+}
+
+// Each is a run's FILE, if it has one.
+type Runs = List<Neighbor?> where it.size <= 5
+
+test "after any runs, each machine file in the folder is the last run's or is named" (
+  runs: Runs,
+  found: List<Neighbor>,
+) with scenarios {
+  with_tool(() => {
+    for neighbor in found + [Neighbor.below] { write_file(neighbor.path, "LA:old") }
+    for written in runs {
+      others = Neighbor.all.filter(neighbor => written != neighbor)
+      held = others.map(other => read_file_bytes(other.path))
+      options = if written is some(file) { "--dst './{file.path}' --hoop 100x100" } else { "" }
+      lines = closing_lines("design out {options}")
+
+      stale = others
+        .filter(other => other.is_named and read_file_bytes(other.path) is not none)
+        .map(other => "Not from this run: {other.path.trim_prefix("out/")}")
+      expect lines[Int(written is not none)..] == stale
+      expect others.map(other => read_file_bytes(other.path)) == held
+    }
+  })
+}
+
+test "this run's machine file isn't named, on a disk that ignores case" with scenarios {
+  with_tool(() => {
+    main_host().edit_disk(disk => { disk.ignores_case = true })
+    write_file("out/m.dst", "LA:old")
+    expect closing_lines("design out --dst OUT/M.DST --hoop 100x100").size == 1
+  })
+}
+
 // Routes the doodles, and judges the stitch list that comes out by each of the spec's rules.
 fn try_design(doodles: [Doodle], stitch_length: StitchLength, hoop: Hoop = Hoop {}) {
   figures = doodles.map(doodle => hoop.draw(doodle)).filter(figure => figure.is_visible())

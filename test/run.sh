@@ -52,3 +52,22 @@ done
 
 # A device isn't an ordinary file, so it isn't read.
 "$PROGRAM" design new --dst /dev/null --hoop 70x30 > summary
+
+# A link counts as the file that it leads to, and a name that isn't plain text still gets one line.
+mkdir stale stale/folder
+ln -s rose.dst stale/to_new.dst
+ln -s stitches.csv stale/to_list.dst
+ln -s folder stale/to_folder.dst
+ln -s missing stale/to_nothing.dst
+ln -s ../rose.dst stale/to_old.dst
+cp rose.dst stale/rose.dst
+ln stale/rose.dst stale/hard.dst
+touch "stale/$(printf 'two\nlines.dst')" "stale/$(printf '\200.dst')" stale/é.dst
+"$PROGRAM" design stale --dst stale/rose.dst --hoop 70x30 | sed '1,/^Machine file/d' > named
+cmp named - <<'END'
+Not from this run: hard.dst
+Not from this run: to_old.dst
+Not from this run: two\nlines.dst
+Not from this run: \x{80}.dst
+Not from this run: é.dst
+END

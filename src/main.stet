@@ -277,7 +277,30 @@ fn write(output: Output, machine_file: MachineFile?, options: Options) {
     io.save(file.path(), made.bytes)
   }
 
-  io.with_stdout(add => add(output.summary + (machine_file?.summary else "")))
+  leftovers = name_leftovers(output, options)
+  io.with_stdout(add => add(output.summary + (machine_file?.summary else "") + leftovers))
+}
+
+// A line for each machine file in the folder that this run didn't write.
+fn name_leftovers(output: Output, options: Options) -> Text {
+  var written = output.files.map(((name, _)) => place_of(name, options))
+  if options.dst is some(file) { written.push(file.path()) }
+
+  io.list_names(options.folder.path())
+    .filter(name => name.lower_ascii().ends_with(".dst"))
+    .filter(name => is_another_file(place_of(name, options), written))
+    .sorted_by(name => system.raw_name_bytes(name))
+    .map(name => "Not from this run: {system.unquoted_line(name).unquoted()}\n")
+    .join("")
+}
+
+fn is_another_file(path: Path, written: [Path]) -> Bool {
+  {
+    kind = io.stat(path)?.kind else return false
+    kind != :folder and not written.any(file => io.is_same_file(file, path))
+  } catch io.Error(_) {
+    true  // A link that leads out of the folder can't be followed here, but a machine may sew it.
+  }
 }
 
 fn run(options: Options) {

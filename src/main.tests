@@ -191,8 +191,9 @@ test "a machine file adds a line to the summary, and changes no other file" with
     file = read_file_bytes("out/design.dst") else panic("there's no machine file")
     expect file.starts_with("LA:design.dst      \r") and machine.follow(file).size == record_count
 
-    expect outcome
-      == CommandResult { stdout: "{run_command(command).stdout}Machine file: {report}\n" }
+    summary = run_command(command).stdout.strip_suffix("Not from this run: design.dst\n")
+      else panic("the first run's machine file wasn't named")
+    expect outcome == CommandResult { stdout: "{summary}Machine file: {report}\n" }
     expect written == three_files.map(name => read_file(name))
   })
 }

@@ -15,10 +15,10 @@ test "$code" = 2
 grep -q 'no such file or folder' error
 
 # The machine file may go in the folder that the run makes, or outside it.
-for file in new/rose.dst rose.dst; do
-  "$PROGRAM" design new --dst $file --hoop 70x30 > summary
-  tail -n 1 summary | grep -q '^Machine file: 70.0 x 30.0 mm, '
-done
+"$PROGRAM" design new --dst new/rose.dst --hoop 70x30 > summary
+tail -n 1 summary | grep -q '^Machine file: 70.0 x 30.0 mm, '
+echo 'Not from this run: rose.dst' >> summary
+"$PROGRAM" design new --dst rose.dst --hoop 70x30 | cmp - summary
 cmp new/rose.dst rose.dst
 
 # It replaces no other file of the run, by whatever path or link that's named.
@@ -67,7 +67,7 @@ touch "stale/$(printf 'two\nlines.dst')" "stale/$(printf '\200.dst')" stale/é.d
 cmp named - <<'END'
 Not from this run: hard.dst
 Not from this run: to_old.dst
-Not from this run: two\nlines.dst
+Not from this run: two\x0alines.dst
 Not from this run: \x{80}.dst
 Not from this run: é.dst
 END

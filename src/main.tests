@@ -278,6 +278,42 @@ test "the shortest stitch changes only the machine file and its line" with scena
   })
 }
 
+// Rows that are 0.6 mm apart, sewn back and forth.
+fn fill(row_count: Size) -> Text {
+  "line "
+    + List
+      .filled_by(row_count, row => {
+        y = geometry.millimetres(600 * row)
+        if row % 2 == 0 { "0,{y} 30,{y}" } else { "30,{y} 0,{y}" }
+      })
+      .join(" ")
+}
+
+test "stitches under the shortest stitch are counted, after the machine file's line"
+    with scenarios {
+  (text, shortest, lines) = each(
+    (fill(3), "1", ["30.0 x 1.2 mm, stitches 47, left out 0", "Stitches under 1.0 mm: 2"]),
+    (fill(100), "1", ["30.0 x 59.4 mm, stitches 1308, left out 0", "Stitches under 1.0 mm: 99"]),
+    (fill(3), "0.7", ["30.0 x 1.2 mm, stitches 47, left out 0", "Stitches under 0.7 mm: 2"]),
+  )
+
+  with_tool(() => {
+    write_file("design", text)
+    write_file("out/fill.dst", "LA:old\n")
+    expect closing_lines("design out --dst fill.dst --hoop 100x100 --shortest-stitch {shortest}")
+      == ["Machine file: {lines[0]}", lines[1], "Not from this run: fill.dst"]
+  })
+}
+
+test "a lock isn't counted, and nor is a stitch of just that length" with scenarios {
+  with_tool(() => {
+    write_file("design", "line 0,0 20,0 20,2\n")
+    write_file("empty.dst", "")
+    expect closing_lines("design out --dst empty.dst --hoop 100x100 --shortest-stitch 2")
+      == ["Machine file: 20.0 x 2.0 mm, stitches 18, left out 0"]
+  })
+}
+
 test "the shortest stitch is 0.3 mm unless it's given" with scenarios {
   with_tool(() => {
     command = "design out --stitch-length 0.1 --dst x.dst --hoop 100x100"

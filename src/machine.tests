@@ -55,3 +55,14 @@ pub fn threads(path: [Record]) -> List<Thread> {
 
   found
 }
+
+// The first stitch sinks the needle. The next four are a lock, and so are the last four.
+pub fn Thread.count_stitches_under(self, tenths: Int) -> Int {
+  var count = 0
+  for at in 5..@stitches.size - 4 {
+    (from, to) = (@stitches[at - 1], @stitches[at])
+    if F64(to.x - from.x).hypot(F64(to.y - from.y)) < F64(tenths) { count += 1 }
+  }
+
+  count
+}

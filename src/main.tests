@@ -630,6 +630,10 @@ fn try_setting(drawing: [Drawn], output: Output, shortest: ShortestStitch) {
     expect not is_close[run] or from_start(holes_of(thread)) == from_start(model.shapes[run])
   }
 
+  short_count = threads.sum(thread => thread.count_stitches_under(shortest))
+  warning = "Stitches under {shortest / 10}.{shortest % 10} mm: {short_count}\n"
+  expect made.summary.cut('\n').1 == if short_count == 0 { "" } else { warning }
+
   if is_close.has(false) { return }
 
   expect threads.map(thread => holes_of(thread)) == model.shapes

@@ -1,11 +1,7 @@
 # Notes
 
 ## Open questions
-- **May a larger `--shortest-stitch` stray over 0.5 mm from the stitch list?** Leaving out every place
-  under the setting can cut a corner, drop a stub or stop short of a line's end by up to 2 mm. Rule 6
-  forbids that, and the ticket doesn't lift it, so here rule 6 wins. A shape that would break it keeps
-  the places that it needs, and so has some stitches under the setting. Every other shape is sewn
-  exactly as the ticket says. Would you rather loosen rule 6, or have such a design refused?
+None.
 
 ## Rules that must always hold
 1. Every line I drew gets sewn.
@@ -21,6 +17,8 @@
 9. `--shortest-stitch` never changes the stitch list, the preview or the comparison. Leaving it out is
    the same as giving 0.3, and at 0.3 no crowded place is ever kept.
 10. The machine file never replaces an ordinary file, unless that's empty or begins with `LA:`.
+11. If a successful run prints no count of short stitches, no stitch in its machine file that moves,
+    but a lock, is under my `--shortest-stitch`.
 
 ## Other rules
 - Rules 1, 2 and 4 are about the stitch list, and the machine file is held to it by rule 6. So the

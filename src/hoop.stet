@@ -51,7 +51,7 @@ fn Bounds.height(self) -> Int { @high.y - @low.y }
 
 pub fn Bounds.centre(self) -> Place { @low.halfway_to(@high) }
 
-type Millimetres = Decimal(1)
+pub type Millimetres = Decimal(1)
 
 pub fn Bounds.size_text(self) -> Text {
   "{Millimetres.units(@width())} x {Millimetres.units(@height())} mm"

@@ -1,6 +1,6 @@
 // Turns the stitch list into the steps that a machine's needle takes in its hoop.
 import ./geometry { Point }
-import ./hoop { Bounds, HoopSize }
+import ./hoop { Bounds, HoopSize, Millimetres }
 import ./machine_rules as rules
 import ./place { Place, max_reach }
 import ./shape { ShortestStitch }
@@ -12,7 +12,13 @@ const jumps_to_trim = 3
 pub data Step { to: Place, is_jump: Bool }
 
 // The needle starts at the centre of the bounds, which is the centre of the hoop.
-pub type MachineRoute { pub readonly bounds: Bounds, pub readonly steps: List<Step>, left_out: Int }
+pub type MachineRoute {
+  pub readonly bounds: Bounds,
+  pub readonly steps: List<Step>,
+  left_out: Int,
+  shortest: ShortestStitch,
+  short_count: Int,  // the stitches that move less than `shortest`, apart from locks
+}
   claim breaks_no_thread(@steps)
 
 // The needle arrives by a jump, and each stitch either stays where it is or goes 0.3 mm or more.
@@ -54,16 +60,18 @@ pub fn MachineRoute.plan(
   bounds = Bounds.around(shapes)
   if not size.fits(bounds) { fail Refusal.too_large(bounds) }
 
-  var steps = List<Step>()
+  var steps = List<Step>(), short_count = 0
   for kept in shapes {
     invariant every step in steps { rules.is_between(step.to, bounds.low, bounds.high) }
 
     needle = steps.last()?.to else bounds.centre()
-    add_shape(edit steps, needle, shape.lock_ends(shape.split_long_stitches(kept)))
+    unlocked = shape.split_long_stitches(kept)
+    short_count += shape.count_short_stitches(unlocked, shortest)
+    add_shape(edit steps, needle, shape.lock_ends(unlocked))
     if steps.size > max_steps { fail Refusal.too_many_steps }
   }
 
-  MachineRoute { bounds, steps, left_out }
+  MachineRoute { bounds, steps, left_out, shortest, short_count }
 }
 
 fn points_of(uncut: [Stroke]) -> List<Point> { [uncut[0].from] + uncut.map(stroke => stroke.to) }
@@ -99,5 +107,7 @@ fn add_shape(edit steps: List<Step>, needle: Place, places: [Place]) {
 
 pub fn MachineRoute.summary(self) -> Text {
   stitch_count = @steps.count(step => not step.is_jump)
-  "Machine file: {@bounds.size_text()}, stitches {stitch_count}, left out {@left_out}\n"
+  line = "Machine file: {@bounds.size_text()}, stitches {stitch_count}, left out {@left_out}\n"
+  if @short_count == 0 { return line }
+  line + "Stitches under {Millimetres.units(@shortest)} mm: {@short_count}\n"
 }

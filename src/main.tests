@@ -264,7 +264,13 @@ test "the shortest stitch changes only the machine file and its line" with scena
       "100.0 x 40.0 mm, stitches 44, left out 1",
     ),
     // The end is kept, though it's crowded, or 1.5 mm of the line would go unsewn.
-    ("line 0,0 21.5,0", "0.1", "100x100", "2", "21.5 x 0.0 mm, stitches 20, left out 204"),
+    (
+      "line 0,0 21.5,0",
+      "0.1",
+      "100x100",
+      "2",
+      "21.5 x 0.0 mm, stitches 20, left out 204\nStitches under 2.0 mm: 1",
+    ),
   )
 
   with_tool(() => {

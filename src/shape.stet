@@ -49,6 +49,15 @@ fn is_crowded(last: Place, place: Place, shortest: ShortestStitch) -> Bool {
   last.distance_squared(place) < shortest * shortest
 }
 
+pub fn count_short_stitches(places: [Place], shortest: ShortestStitch) -> Size {
+  var count = 0
+  for at in 1..places.size {
+    if is_crowded(places[at - 1], places[at], shortest) { count += 1 }
+  }
+
+  count
+}
+
 fn is_sewn_closely(kept: [Place], points: [Point]) -> Bool {
   sewn = lock_ends(split_long_stitches(kept)).map(place => place.point())
   straying.stays_near(points, sewn) and straying.stays_near(sewn, points)

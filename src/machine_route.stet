@@ -17,7 +17,7 @@ pub type MachineRoute {
   pub readonly steps: List<Step>,
   left_out: Int,
   shortest: ShortestStitch,
-  short_count: Int,  // the stitches that move less than `shortest`, apart from locks
+  pub readonly short_count: Size,  // the stitches that move less than `shortest`, apart from locks
 }
   claim breaks_no_thread(@steps)
 
@@ -27,6 +27,15 @@ spec fn breaks_no_thread(steps: [Step]) -> Bool {
     step.is_jump
       or (at > 0
         and (steps[at - 1].to == step.to or rules.is_long_enough(steps[at - 1].to, step.to)))
+  }
+}
+
+// Every step moves at least `shortest`, but for the jumps, the stitch that sinks the needle and the
+// four stitches of each lock.
+pub spec fn are_spaced_between_locks(steps: [Step], shortest: Int) -> Bool {
+  every at in 5..steps.size - 4 {
+    rules.are_apart(steps[at - 1].to, steps[at].to, shortest)
+      or any near in at - 5..=at + 4 { steps[near].is_jump }
   }
 }
 
@@ -45,6 +54,8 @@ pub fn MachineRoute.plan(
     every step in result.steps { rules.is_in_hoop(step.to, result.bounds.centre(), size) }
   }
 
+  claim if succeeds and result.short_count == 0 { are_spaced_between_locks(result.steps, shortest) }
+
   var shapes = List<List<Place>>(), left_out = 0
   for uncut in route.split_where(stroke => stroke.purpose is :jump) {
     invariant every places in shapes { rules.has_no_short_stitch(places) }
@@ -60,14 +71,18 @@ pub fn MachineRoute.plan(
   bounds = Bounds.around(shapes)
   if not size.fits(bounds) { fail Refusal.too_large(bounds) }
 
-  var steps = List<Step>(), short_count = 0
+  var steps = List<Step>(), short_count: Size = 0
   for kept in shapes {
     invariant every step in steps { rules.is_between(step.to, bounds.low, bounds.high) }
+    invariant if short_count == 0 { are_spaced_between_locks(steps, shortest) }
 
     needle = steps.last()?.to else bounds.centre()
     unlocked = shape.split_long_stitches(kept)
     short_count += shape.count_short_stitches(unlocked, shortest)
-    add_shape(edit steps, needle, shape.lock_ends(unlocked))
+    locked = shape.lock_ends(unlocked)
+    spec before = steps
+    add_shape(edit steps, needle, locked)
+    proof only_locks_are_added(before, steps, locked, shortest)
     if steps.size > max_steps { fail Refusal.too_many_steps }
   }
 
@@ -81,6 +96,27 @@ fn first_outline(uncut: [Stroke]) -> Size {
     else panic("every shape sews something")
 }
 
+// What's added is one jump or more, and then a step to each of the places.
+spec fn adds_shape(before: [Step], after: [Step], places: [Place]) -> Bool {
+  sink = after.size - places.size
+  before.is_prefix_of(after)
+    and before.size < sink
+    and every at in before.size..sink { after[at].is_jump }
+    and every at in sink..after.size { after[at].to == places[at - sink] }
+}
+
+proof fn only_locks_are_added(before: [Step], after: [Step], places: [Place], shortest: Int) {
+  require adds_shape(before, after, places)
+  require places.size >= 8
+  claim if are_spaced_between_locks(before, shortest)
+      and rules.are_spaced(places[4..places.size - 4], shortest) {
+    are_spaced_between_locks(after, shortest)
+  }
+
+  // Every step of the last shape's lock and this one's is near one of these two jumps.
+  prove after[before.size].is_jump and after[after.size - places.size - 1].is_jump
+}
+
 // The jumps end at the first of the places, so the first stitch only sinks the needle.
 fn add_shape(edit steps: List<Step>, needle: Place, places: [Place]) {
   claim every step in steps {
@@ -90,6 +126,8 @@ fn add_shape(edit steps: List<Step>, needle: Place, places: [Place]) {
   claim if breaks_no_thread(old steps) and rules.has_no_short_stitch(places) {
     breaks_no_thread(steps)
   }
+
+  claim adds_shape(old steps, steps, places)
 
   jump_count = max(needle.reach_to(places[0]).ceil_div(max_reach), jumps_to_trim)
   for done in 0..jump_count {

@@ -30,10 +30,11 @@ pub spec fn has_no_short_stitch(places: [Place]) -> Bool {
   every at in 1..places.size { is_long_enough(places[at - 1], places[at]) }
 }
 
+pub spec fn are_apart(from: Place, to: Place, shortest: Int) -> Bool {
+  (to.x - from.x) * (to.x - from.x) + (to.y - from.y) * (to.y - from.y) >= shortest * shortest
+}
+
 // Each of the places is at least `shortest` from the one before it.
 pub spec fn are_spaced(places: [Place], shortest: Int) -> Bool {
-  every at in 1..places.size {
-    (x, y) = (places[at].x - places[at - 1].x, places[at].y - places[at - 1].y)
-    x * x + y * y >= shortest * shortest
-  }
+  every at in 1..places.size { are_apart(places[at - 1], places[at], shortest) }
 }

@@ -166,6 +166,8 @@ fn make_machine_file(
       and given == route
       and least == shortest
       and dst.reads_back(result.bytes, sewn)
+      and result.summary == sewn.summary()
+      and (sewn.short_count > 0 or machine_route.are_spaced_between_locks(sewn.steps, shortest))
       and every step in sewn.steps {
         machine_rules.is_in_hoop(step.to, sewn.bounds.centre(), size)
       }

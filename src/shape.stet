@@ -50,6 +50,8 @@ fn is_crowded(last: Place, place: Place, shortest: ShortestStitch) -> Bool {
 }
 
 pub fn count_short_stitches(places: [Place], shortest: ShortestStitch) -> Size {
+  claim if result == 0 { rules.are_spaced(places, shortest) }
+
   var count = 0
   for at in 1..places.size {
     if is_crowded(places[at - 1], places[at], shortest) { count += 1 }
@@ -148,6 +150,7 @@ pub fn split_long_stitches(places: [Place]) -> List<Place> {
 // Sews back and forth twice at each end, so that the cut thread can't unravel.
 pub fn lock_ends(places: [Place]) -> List<Place> {
   require places.size >= 2
+  claim result.size == places.size + 8 and result[4..result.size - 4] == places
   claim rules.are_among(result, places)
   claim if rules.has_no_short_stitch(places) { rules.has_no_short_stitch(result) }
 

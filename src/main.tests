@@ -64,6 +64,27 @@ test "a design gives a stitch list, a preview and a comparison" with scenarios {
   })
 }
 
+test "lengths that a split moves across a rounding are still shown the same" {
+  drawing = design.parse("line 0,0 6.82,6.1\nline 0.005,-12 0.005,12")
+  expect route_design(drawing, 12_000).files[2].1 == """
+                       Old route      New route
+    Cuts                       1              0
+    Stitches                   3              7
+    Thread in all        52.5 mm        42.3 mm
+      on outlines        33.1 mm        33.1 mm
+      retracing           0.0 mm         9.2 mm
+      links               0.0 mm         0.0 mm
+      jumps              19.3 mm         0.0 mm
+
+    Both routes put the same length of thread on every outline.
+
+    Outline on         Old route      New route
+    line 1                9.1 mm         9.1 mm
+    line 2               24.0 mm        24.0 mm
+
+    """
+}
+
 test "the stitch length can be chosen" with scenarios {
   with_tool(() => {
     expect run_command("design out --stitch-length 0.5").stdout

@@ -67,3 +67,31 @@ test "thread on the wrong outline is caught, though the totals agree" {
   new_route = through([(900, 0, :sew(1)), (2000, 0, :sew(0))])
   expect Comparison.of(old_route, new_route, [0, 0]) fails LengthsDiffer { outline: 0 }
 }
+
+// An outline's length is close to where it would be rounded the other way. In micrometres, `offset`
+// is how close, and `drift` is what the new route adds.
+type Tenths = Int where 1 <= it <= 40
+type Slack = Int where -2 <= it <= 2
+data Sewn { tenths: Tenths, offset: Slack, drift: Slack }
+
+fn sew_each(lengths: [Int], retraced: Int) -> List<Stroke> {
+  var route = through([(retraced, 0, :retrace(0))])
+  for outline, length in lengths { route += through([(length, 0, :sew(outline))]) }
+  route
+}
+
+test "a difference that passes the check never shows" (outlines: List<Sewn>, retraced: Tenths) {
+  lengths = outlines.map(sewn => 100 * sewn.tenths + 50 + sewn.offset)
+  drifted = List.filled_by(outlines.size, at => lengths[at] + outlines[at].drift)
+  drawing = lengths.map(length => Drawn { line: 1, outline: lines([(0, 0), (length, 0)]) })
+  (old_route, splits) = (sew_each(lengths, 0), outlines.map(_ => 1))
+
+  report = Comparison.of(old_route, sew_each(drifted, 100 * retraced), splits).report(drawing)
+  exact = Comparison.of(old_route, sew_each(lengths, 100 * retraced), splits).report(drawing)
+  expect report == exact
+  for line in report.lines() {
+    if line.words().list() is ["on" | "line", _, before, "mm", after, "mm"] {
+      expect before == after
+    }
+  }
+}

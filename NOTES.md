@@ -19,6 +19,7 @@ None.
 10. The machine file never replaces an ordinary file, unless that's empty or begins with `LA:`.
 11. If a successful run prints no count of short stitches, no stitch in its machine file that moves,
     but a lock, is under my `--shortest-stitch`.
+12. Lengths that are called the same are shown the same.
 
 ## Other rules
 - Rules 1, 2 and 4 are about the stitch list, and the machine file is held to it by rule 6. So the
@@ -33,7 +34,6 @@ None.
 - A gap of up to 0.3 mm isn't bare fabric, and a link may cross it, even twice, or just to save
   thread between lines that are already joined. Links count toward no outline.
 - The stitch list has no shortest stitch.
-- The comparison can show two lengths that round 0.1 mm apart, and still call them the same.
 - Files are replaced one at a time, the stitch list first and the machine file last. A run that's
   killed or can't write may leave new files beside old ones, and prints no summary.
 - A gap is measured between stitches, which may cut a curve's bend by 0.05 mm. So two curves always

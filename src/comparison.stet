@@ -71,9 +71,7 @@ fn Usage.stitch_count(self) -> Int {
 
 fn Usage.on_outlines(self) -> Nanometres { @outlines.sum(thread => thread.length) }
 
-fn Usage.total(self) -> Nanometres {
-  @on_outlines() + @retracing.length + @links.length + @jumps.length
-}
+fn Usage.set_aside(self) -> Nanometres { @retracing.length + @links.length + @jumps.length }
 
 pub type Comparison { pub readonly before: Usage, pub readonly after: Usage }
 pub data LengthsDiffer { outline: Size }
@@ -101,13 +99,14 @@ pub fn Comparison.of(old_route: [Stroke], new_route: [Stroke], splits: [Int]) ->
   Comparison { before, after }
 }
 
+// Lengths that passed the check may still round apart, so the old route's stand for both.
 pub fn Comparison.summary(self) -> Text {
-  (a, b) = (@before, @after)
+  (a, b, on_outlines) = (@before, @after, @before.on_outlines())
   row("", "Old route", "New route")
     + row("Cuts", "{a.jumps.count}", "{b.jumps.count}")
     + row("Stitches", "{a.stitch_count()}", "{b.stitch_count()}")
-    + length_row("Thread in all", a.total(), b.total())
-    + length_row("  on outlines", a.on_outlines(), b.on_outlines())
+    + length_row("Thread in all", on_outlines + a.set_aside(), on_outlines + b.set_aside())
+    + length_row("  on outlines", on_outlines, on_outlines)
     + length_row("  retracing", a.retracing.length, b.retracing.length)
     + length_row("  links", a.links.length, b.links.length)
     + length_row("  jumps", a.jumps.length, b.jumps.length)
@@ -118,8 +117,8 @@ pub fn Comparison.summary(self) -> Text {
 pub fn Comparison.report(self, drawing: [Drawn]) -> Text {
   var report = @summary() + "\n" + row("Outline on", "Old route", "New route")
   for index, drawn in drawing {
-    (a, b) = (@before.outlines[index], @after.outlines[index])
-    report += length_row("line {drawn.line}", a.length, b.length)
+    length = @before.outlines[index].length
+    report += length_row("line {drawn.line}", length, length)
   }
 
   report

@@ -55,6 +55,35 @@ test "a link that isn't needed is still used if it saves retracing" {
   expect retraced([frame] + rungs) == 10.0
 }
 
+// Lines that are 3 mm apart, a row and then a column in turn.
+fn grid(side: Int) -> List<Outline> {
+  List
+    .filled_by(side / 3 + 1, at => 3 * at)
+    .flat_map(at => [across(at, 0, side), down(at, 0, side)])
+}
+
+fn tails(side: Int, right: Int, left: Int) -> List<Outline> {
+  [across(side, side, side + right), across(side, 0, -left)]
+}
+
+test "a grid's two long tails are sewn once, whether they're drawn first or last" {
+  side = each(120, 180)
+  outlines = each(grid(side) + tails(side, 200, 200), tails(side, 200, 200) + grid(side))
+  expect retraced(outlines, each(2500, 3000)) == F64(2 * side)
+}
+
+// Draws each line several times, 0.1 mm further right and down each time.
+fn redrawn(outlines: [Outline], times: Size) -> List<Outline> {
+  outlines.flat_map(line => List.filled_by(times, time => {
+    lines([line.corner(0), line.corner(1)].map(end => (end.x + 100 * time, end.y + 100 * time)))
+  }))
+}
+
+test "a T that's drawn three times retraces little more than its shortest arm" {
+  stitch_length = 100 * each(3..41)
+  expect retraced(redrawn([across(0, 0, 100), down(10, 0, 80)], 3), stitch_length) < 20.0
+}
+
 // The same lines can come as short stitches, as many points, or as many short outlines. Which it is
 // shouldn't change what's retraced.
 type Spacing = Int where 50 <= it <= 600

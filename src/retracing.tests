@@ -124,6 +124,44 @@ test "a shape with no loops retraces all but its longest path" (teeth: [Reach; 7
   expect grain.retraced(comb) == F64(30 + teeth.sum() - longest)
 }
 
+// The next three tests draw shapes that are too large or too crowded to search trail by trail, but
+// whose least retracing is known.
+test "a grid with two tails retraces half its edge, whatever its size and the order drawn" {
+  var rng = random.new(each(0..40))
+  side = 3 * (20 + rng.below(41))
+  var outlines = grid(side) + tails(side, 20 + rng.below(200), 20 + rng.below(200))
+  rng.shuffle(edit outlines)
+
+  // The edge's odd nodes pair up with their neighbors, which takes every other 3 mm of it.
+  expect retraced(outlines, 3000) == F64(if side % 6 == 0 { 2 * side } else { 2 * side - 3 })
+}
+
+test "a comb whose lines are redrawn retraces all but its longest path, give or take its joins" {
+  var rng = random.new(each(0..40))
+  (times, stitch_length) = (3 + 2 * rng.below(2), 300 + rng.below(1200))
+  teeth = List.filled_by(3, _ => 10 + rng.below(90))
+  comb = [across(0, 0, 40)] + List.filled_by(3, at => down(20 * at, 0, teeth[at]))
+  longest = max(teeth[0] + 40 + teeth[2], teeth[1] + 20 + max(teeth[0], teeth[2]))
+
+  // Lines that run side by side are joined only where their stitches end.
+  least = F64(40 + teeth.sum() - longest)
+  expect (retraced(redrawn(comb, times), stitch_length) - least).abs() <= 10.0
+}
+
+type Fringe = Int where 0 <= it <= 200
+type Tail = Int where 5 <= it <= 90
+
+test "two tails are sewn once, however many short threads are drawn before them" (
+  fringe: Fringe,
+  first: Tail,
+  second: Tail,
+) {
+  frame = lines([(0, 0), (900_000, 0), (900_000, 9000), (0, 9000), (0, 0)])
+  threads = List.filled_by(fringe, at => down(2 + 2 * at, 0, -1))
+  expect retraced([frame] + threads + [down(890, 0, -first), down(894, 0, -second)])
+    == F64(fringe + 4)
+}
+
 type Place = Int where 0 <= it <= 9
 
 test "no edge is sewn three times, and a shape is left with at most two odd nodes" (

@@ -11,7 +11,6 @@ import ./trails
 
 // These trade time for thread. With any values, every shape is still sewn in one run.
 const nearby_effort = 3000
-const end_effort = 100_000
 const max_starts = 100
 const max_end_moves = 10
 
@@ -51,28 +50,35 @@ fn Planner.plan(edit self, shape: [Int]) {
   odd = shape.filter(node => @is_odd[node])
   if odd.size <= 2 { return }
 
-  for node in odd {
-    if @is_odd[node] { @flip(@trail_to_nearest_odd(node)) }
-  }
+  var costs = Map<Int, Int>()
+  for node in odd { costs[node] = @pair_up(node) }
 
   @flip_loops()
 
-  var ends = @open_the_run(odd.first_items(max_starts))
+  // An end is likely to save the most at the nodes that cost the most to pair up.
+  var ends = @open_the_run(odd.sorted_by(node => -costs[node]).first_items(max_starts).sorted())
 
-  // In a shape with no loops, this effort searches all of it, and one move of each end finds the
-  // longest trail, which is best.
-  effort = end_effort + 4 * shape.size
+  // In a shape with no loops, one move of each end finds the longest trail, which is best.
   for _ in 0..max_end_moves {
     @flip_loops()
     before = ends
     for edit end in ends {
-      trail = trails.find_open(@map, @savings, end, effort) else continue
+      trail = trails.find_far(@map, @savings, end) else continue
       @flip(trail.stretches)
       end = trail.end
     }
 
     if ends == before { return }
   }
+}
+
+// If the node is odd, makes it and the nearest other one even. Returns the thread that this added.
+fn Planner.pair_up(edit self, node: Size) -> Int {
+  if not @is_odd[node] { return 0 }
+
+  trail = @trail_to_nearest_odd(node)
+  @flip(trail)
+  trail.sum(index => @savings[index])
 }
 
 // Flips the best trail from any of these starts, in a run that's closed so far. Returns its ends.

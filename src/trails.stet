@@ -1,6 +1,7 @@
-// A breadth-first search for a trail whose stretches save the most in all. A saving may be
-// negative. Finding the very best trail would be slow, so this keeps only the promising ones, and
-// gives up after a set effort. No trail visits a node twice.
+// Searches for a trail whose stretches save the most in all. A saving may be negative. Finding the
+// very best trail would be slow, so these keep only the promising ones, and always go on from the
+// one that has saved the most, which follows a long retraced line to its end. No trail visits a
+// node twice.
 import ./junctions { Junctions }
 
 // Returns the stretches of a loop that saves something. Such a loop has a start from which it's
@@ -21,7 +22,7 @@ pub fn find_loop(map: Junctions, savings: [Int], start: Size, effort: Int) -> Li
 
 pub data OpenTrail { stretches: List<Size>, start: Size, end: Size, saving: Int }
 
-// Returns the trail from `start` that saves the most, if any saves something.
+// Returns the trail from `start` that saves the most, if one is found before the effort runs out.
 pub fn find_open(map: Junctions, savings: [Int], start: Size, effort: Int) -> OpenTrail? {
   var search = Search(start, effort)
   while search.next() is some(at) {
@@ -31,10 +32,29 @@ pub fn find_open(map: Junctions, savings: [Int], start: Size, effort: Int) -> Op
     }
   }
 
-  best = try search.steps.find_max_by(step => step.saving)
-  last = search.steps[best]
-  if last.saving <= 0 { return none }
-  OpenTrail { stretches: search.between(0, best), start, end: last.node, saving: last.saving }
+  search.best_trail()
+}
+
+// Like `find_open`, but it reaches every node of the shape, however large or crowded that is. It
+// goes on from each just once, so it needs no limit on its effort, but may miss a better way there.
+pub fn find_far(map: Junctions, savings: [Int], start: Size) -> OpenTrail? {
+  var search = Search(start, Int.max_value()), to_beat = Map.of_pairs([(start, 0)])
+  while search.next() is some(at) {
+    last = search.steps[at]
+    if last.saving < to_beat[last.node] { continue }
+    to_beat[last.node] = Int.max_value()  // No other trail may come here now.
+
+    for index in map.network.out_edges(last.node) {
+      step = search.step_from(at, index, map, savings) else continue
+      edit rival = to_beat.get_or_insert(step.node, Int.min_value())
+      if step.saving <= rival { continue }
+
+      rival = step.saving
+      search.add(step)
+    }
+  }
+
+  search.best_trail()
 }
 
 // The last step of a trail. `saving` is the whole trail's.
@@ -43,7 +63,7 @@ data Arrival { stretch: Size, previous: Size }
 
 type Search {
   steps: List<Step>,
-  next_step: Size = 0,
+  waiting: Heap<(Int, Size)> = Heap(),  // the steps still to go on from, by saving and index
   effort_left: Int,
 
   // A trail can't turn straight back, so the best one to a node may block the best way on from it.
@@ -52,14 +72,24 @@ type Search {
 }
 
 fn Search.new(start: Size, effort: Int) -> Search {
-  Search { steps: [Step { node: start, saving: 0, came_by: none }], effort_left: effort }
+  var search = Search { steps: [], effort_left: effort }
+  search.add(Step { node: start, saving: 0, came_by: none })
+  search
 }
+
+fn Search.add(edit self, step: Step) {
+  @waiting.push((step.saving, @steps.size), goes_first)
+  @steps.push(step)
+}
+
+// Of trails that save the same, the one that was found first goes first.
+fn goes_first(a: (Int, Size), b: (Int, Size)) -> Bool { a.0 > b.0 or (a.0 == b.0 and a.1 < b.1) }
 
 // The next step to go on from.
 fn Search.next(edit self) -> Size? {
-  if @next_step == @steps.size or @effort_left <= 0 { return none }
-  @next_step += 1
-  @next_step - 1
+  if @effort_left <= 0 { return none }
+  (_, at) = try @waiting.pop(goes_first)
+  at
 }
 
 fn Search.step_from(edit self, at: Size, index: Size, map: Junctions, savings: [Int]) -> Step? {
@@ -90,8 +120,16 @@ fn Search.add_or_meet(edit self, step: Step, has_just_saved: Bool) -> Size? {
   }
 
   @best[(step.node, has_just_saved)] = step.saving
-  @steps.push(step)
+  @add(step)
   none
+}
+
+// The trail that saves the most, if any saves something.
+fn Search.best_trail(self) -> OpenTrail? {
+  best = try @steps.find_max_by(step => step.saving)
+  (first, last) = (@steps[0], @steps[best])
+  if last.saving <= 0 { return none }
+  OpenTrail { stretches: @between(0, best), start: first.node, end: last.node, saving: last.saving }
 }
 
 // The stretches from one step of a trail to a later one.

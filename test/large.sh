@@ -27,6 +27,11 @@ awk 'BEGIN {
 }' > design
 expect_cuts 45300 0
 
+# Two long tails, on opposite sides of that wall, add next to no retracing to its 180 m.
+printf 'line 1200,1200 2200,1200\nline 0,600 -1000,600\n' >> design
+expect_cuts 45302 0
+awk '$1 == "retracing" { found = $4 < 180100 } END { exit !found }' summary
+
 # 720 rays from one point, where every ray touches every other.
 awk 'BEGIN {
   for (ray = 0; ray < 720; ray++) {

@@ -52,10 +52,11 @@ None.
 - The output folder is made if it's missing. A run that would replace the design is refused.
 - The machine file's own folder isn't made, unless it's the output folder. The lines of the summary
   about machine files are only printed, and aren't in comparison.txt.
-- `Not from this run` lists names in the order of their bytes, and escapes a control character or a byte
-  that isn't UTF-8. It leaves out folders, and links to a folder, to nothing or to a file that the run
-  wrote. But a link that leads out of the output folder isn't followed, so it's always named, with a note
-  on standard error. If the folder can't be listed, the run exits with 3 after its files are saved.
+- `Not from this run` lists names in the order of their bytes, and escapes a control character or a
+  byte that isn't UTF-8. It leaves out folders, and links to a folder, to nothing or to a file that
+  the run wrote. But a link that leads out of the output folder isn't followed, so it's always named,
+  with a note on standard error.
+- If the output folder can't be listed, the run exits with 3 after its files are saved.
 - FILE may be a symbolic link, but one that leads out of the output folder can't be written (exit 3).
 - FILE is checked before the design is read, and again just before it's saved. An ordinary file there
   that can't be read is refused (exit 2), since it might hold anything.

@@ -224,12 +224,13 @@ fn check_replaceable(file: Path) {
 // Whether saving a machine file here would lose nothing but an earlier one.
 fn may_replace(file: Path) -> Bool {
   claim never uses files except [files.read]
-  claim every contents: List<u8> {
-    if succeeds
-        and io.holds(file.display(), contents)
-        and last io.stat returned found
-        and found?.kind == :file {
-      result == (contents.is_empty() or contents.starts_with("LA:"))
+  claim if succeeds {
+    any io.stat(path) returned found {
+      path == file and every contents: List<u8> {
+        if found?.kind == :file and io.holds(file.display(), contents) {
+          result == (contents.is_empty() or contents.starts_with("LA:"))
+        }
+      }
     }
   }
 

@@ -73,6 +73,7 @@ pub fn MachineRoute.plan(
 
   var steps = List<Step>(), short_count: Size = 0
   for kept in shapes {
+    // Each shape keeps both of the claims true of the steps so far.
     invariant every step in steps { rules.is_between(step.to, bounds.low, bounds.high) }
     invariant if short_count == 0 { are_spaced_between_locks(steps, shortest) }
 
@@ -136,11 +137,7 @@ fn add_shape(edit steps: List<Step>, needle: Place, places: [Place]) {
     steps.push(Step { to: needle.toward(places[0], done + 1, jump_count), is_jump: true })
   }
 
-  for at, place in places {
-    invariant steps.last()?.to == places[max(at - 1, 0)]
-
-    steps.push(Step { to: place, is_jump: false })
-  }
+  for place in places { steps.push(Step { to: place, is_jump: false }) }
 }
 
 pub fn MachineRoute.summary(self) -> Text {

@@ -73,8 +73,10 @@ pub fn MachineRoute.plan(
 
   var steps = List<Step>(), short_count: Size = 0
   for kept in shapes {
-    // Each shape keeps both of the claims true of the steps so far.
+    // The needle stays in the design's box, which fits the hoop.
     invariant every step in steps { rules.is_between(step.to, bounds.low, bounds.high) }
+
+    // Each shape's stitches are counted before its locks are added, so only locks go uncounted.
     invariant if short_count == 0 { are_spaced_between_locks(steps, shortest) }
 
     needle = steps.last()?.to else bounds.centre()

@@ -77,7 +77,6 @@ fn checked_stitches(
     invariant rules.trace_parts(stitches[..part_start], outline, part)
     invariant rules.start_along(stitches[part_start..], outline, part)
     invariant rules.needle_after(stitches[part_start..], outline, part) == samples[at - 1].point
-    invariant every stitch in stitches { stitch.outline == index }
 
     (from, to) = (samples[at - 1], samples[at])
     if part == outline.part_count() or not (from.along < to.along) { fail Fault.incomplete }

@@ -169,7 +169,6 @@ proof fn an_end_is_close(a: Segment, on_a: Int, b: Segment, on_b: Int, whole: In
   } else if x >= whole * end {
     an_end_of_b_is_close(a, on_a, whole, b, end)
   } else {
-    squares_keep_order(0, x - on_b * end)
     slide(a, on_a, whole, b)
   }
 }

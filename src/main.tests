@@ -64,6 +64,96 @@ test "a design gives a stitch list, a preview and a comparison" with scenarios {
   })
 }
 
+test "a gap of 0.3 mm is linked, and one of 0.4 mm is cut" with scenarios {
+  summary = """
+                       Old route      New route
+    Cuts                       2              1
+    Stitches                  12             13
+    Thread in all        30.7 mm        30.7 mm
+      on outlines        30.0 mm        30.0 mm
+      retracing           0.0 mm         0.0 mm
+      links               0.0 mm         0.3 mm
+      jumps               0.7 mm         0.4 mm
+
+    Both routes put the same length of thread on every outline.
+
+    """
+
+  with_tool(() => {
+    write_file("design", "line 0,0 10,0\nline 10.3,0 20.3,0\nline 20.7,0 30.7,0\n")
+    expect run_command("design out") == CommandResult { stdout: summary }
+  })
+}
+
+test "outlines that follow on need no cut, and a folder isn't named as a machine file"
+    with scenarios {
+  summary = """
+                       Old route      New route
+    Cuts                       0              0
+    Stitches                  52             52
+    Thread in all       129.0 mm       129.0 mm
+      on outlines       129.0 mm       129.0 mm
+      retracing           0.0 mm         0.0 mm
+      links               0.0 mm         0.0 mm
+      jumps               0.0 mm         0.0 mm
+
+    Both routes put the same length of thread on every outline.
+
+    """
+
+  with_tool(() => {
+    write_file("design", "polygon 0,0 30,0 30,40  # a sail\rcurve 0,0 -3,0 -6,0 -9,0\r\n")
+    write_file("out/old.dst/m.dst", "LA:old\n")
+    expect run_command("design out") == CommandResult { stdout: summary }
+  })
+}
+
+test "a cross is sewn without a cut, by retracing its two shortest arms" with scenarios {
+  summary = """
+                       Old route      New route
+    Cuts                       1              0
+    Stitches                  58             66
+    Thread in all        88.4 mm        66.0 mm
+      on outlines        58.0 mm        58.0 mm
+      retracing           0.0 mm         8.0 mm
+      links               0.0 mm         0.0 mm
+      jumps              30.4 mm         0.0 mm
+
+    Both routes put the same length of thread on every outline.
+
+    """
+
+  with_tool(() => {
+    write_file("design", "line -3,0 30,0\nline 0,-5 0,20\n")
+    expect run_command("design out --stitch-length 1") == CommandResult { stdout: summary }
+  })
+}
+
+test "the shortest stitch may be longer than the stitch length" with scenarios {
+  summary = """
+                       Old route      New route
+    Cuts                       0              0
+    Stitches                   7              7
+    Thread in all         7.0 mm         7.0 mm
+      on outlines         7.0 mm         7.0 mm
+      retracing           0.0 mm         0.0 mm
+      links               0.0 mm         0.0 mm
+      jumps               0.0 mm         0.0 mm
+
+    Both routes put the same length of thread on every outline.
+    Machine file: 3.0 x 4.0 mm, stitches 13, left out 3
+    Stitches under 2.0 mm: 1
+
+    """
+
+  with_tool(() => {
+    write_file("design", "line 0,0 3,0 3,4\n")
+    expect run_command(
+      "design out --stitch-length 1 --dst out/m.dst --hoop 10x10 --shortest-stitch 2"
+    ) == CommandResult { stdout: summary }
+  })
+}
+
 test "lengths that a split moves across a rounding are still shown the same" {
   drawing = design.parse("line 0,0 6.82,6.1\nline 0.005,-12 0.005,12")
   expect route_design(drawing, 12_000).files[2].1 == """
@@ -110,6 +200,10 @@ test "a design with a mistake writes nothing" with scenarios {
   (text, message) = each(
     ("line 0,0 1,1\nline 2,2", "line 2: a line needs at least 2 points"),
     ("\nline 0,0 1,1\nline 2,2 2,2", "line 3: this outline is too small to make a stitch"),
+    (
+      "line 0,0 20,0\n\ncurve 0,0 1,1 2,2\n",
+      "line 3: a curve needs its start, and then 2 control points and an end for each bend",
+    ),
     ("# Nothing yet.", "the design has no outlines"),
   )
 
@@ -129,6 +223,10 @@ test "trouble with files is reported, and the design is never overwritten" with 
     expect run_command("comparison.txt .")
       == refusal(2, "writing comparison.txt would replace the design")
     expect read_file("comparison.txt") == design_text and read_file("stitches.csv") is none
+
+    write_file("out/comparison.txt", design_text)
+    expect run_command("out/comparison.txt out")
+      == refusal(2, "writing comparison.txt would replace the design")
   })
 }
 
@@ -421,6 +519,15 @@ test "the machine file doesn't replace another design" with scenarios {
   })
 }
 
+test "a FILE that holds something else is refused before a mistake in the design" with scenarios {
+  with_tool(() => {
+    write_file("design", "line 0,0\n")
+    write_file("notes.txt", "Buy blue thread.\n")
+    expect run_command("design out --dst notes.txt --hoop 100x100")
+      == not_a_machine_file("notes.txt")
+  })
+}
+
 type Opening = Int where 0 <= it <= 3
 
 // The file starts with some or all of a machine file's first three bytes.
@@ -464,7 +571,7 @@ test "a machine file that can't be written exits with 3, after the other files" 
   file = each("missing/x.dst", "design/x.dst", "out/stitches.csv/x.dst", "out", "out/..", ".")
   with_tool(() => {
     outcome = run_command("design out --dst {file} --hoop 100x100")
-    expect outcome.exit_code == 3 and outcome.stdout == ""
+    expect outcome.exit_code == 3 and outcome.stdout == "" and outcome.stderr.contains(file)
     expect three_files.all(name => read_file(name) is not none)
   })
 }

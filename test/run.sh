@@ -50,6 +50,21 @@ for file in tulip hard_tulip soft_tulip unmade/../tulip; do
   test ! -e unmade || rmdir unmade
 done
 
+# A link out of the output folder can't be compared with the design, so nothing is written beside it.
+mkdir linked
+ln -s ../design linked/preview.svg
+code=0
+"$PROGRAM" design linked 2> error || code=$?
+test "$code" = 3
+test "$(ls linked)" = preview.svg
+
+# A FILE that can't be looked at only stops the run once the other files are saved.
+ln -s loop loop
+code=0
+"$PROGRAM" design looped --dst loop --hoop 70x30 2> error || code=$?
+test "$code" = 3
+test -s looped/comparison.txt
+
 # A device isn't an ordinary file, so it isn't read.
 "$PROGRAM" design new --dst /dev/null --hoop 70x30 > summary
 

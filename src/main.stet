@@ -65,7 +65,38 @@ fn failure_at(line: Size, trouble: Trouble, message: Str) -> Failure {
   Failure { trouble, message: "line {line}: {message}" }
 }
 
-data Output { summary: Text, files: List<(Text, Text)>, route: List<Stroke> }
+// The three files that every run saves in its folder, in the order that it saves them.
+table OutputFile | file_name: Str {
+  stitch_list    | "stitches.csv"
+  preview        | "preview.svg"
+  comparison     | "comparison.txt"
+}
+
+data Output {
+  route: List<Stroke>,
+  stitch_list: Text,
+  preview: Text,
+  comparison: Text,
+  summary: Text,
+}
+
+fn Output.contents(self, file: OutputFile) -> Str {
+  match file {
+    :stitch_list => @stitch_list
+    :preview => @preview
+    :comparison => @comparison
+  }
+}
+
+// The claims spell out each file's name and contents, so that they'd catch a slip in the code's.
+spec fn named_files(output: Output) -> [(Str, Str)] {
+  [
+    ("stitches.csv", output.stitch_list),
+    ("preview.svg", output.preview),
+    ("comparison.txt", output.comparison),
+  ]
+}
+
 data MachineFile { summary: Text, bytes: List<u8> }
 
 fn read_design(file: Path) -> List<Drawn> {
@@ -93,8 +124,7 @@ fn route_design(drawing: [Drawn], stitch_length: StitchLength) -> Output {
   // The stitch list is that of a Route, whose stitches follow the drawing.
   claim if succeeds {
     last strokes.of_new(checked) returned listed
-      and result.files.map(file => file.0) == ["stitches.csv", "preview.svg", "comparison.txt"]
-      and result.files[0].1 == stitch_list.listing(listed, drawing)
+      and result.stitch_list == stitch_list.listing(listed, drawing)
       and result.route == listed
       and strokes.pass_on(listed, checked)
       and sampling_rules.follow_the_drawing(checked.segments, drawing.map(drawn => drawn.outline))
@@ -135,11 +165,9 @@ fn route_design(drawing: [Drawn], stitch_length: StitchLength) -> Output {
 
   Output {
     summary: compared.summary(),
-    files: [
-      ("stitches.csv", stitch_list.csv(new_route, drawing)),
-      ("preview.svg", preview.svg(old_route, new_route)),
-      ("comparison.txt", compared.report(drawing)),
-    ],
+    stitch_list: stitch_list.csv(new_route, drawing),
+    preview: preview.svg(old_route, new_route),
+    comparison: compared.report(drawing),
     route: new_route,
   }
 }
@@ -205,7 +233,8 @@ fn check_machine_path(options: Options) {
     fail Failure { trouble: :cannot_start, message: "the machine file would replace the design" }
   }
 
-  for name in ["stitches.csv", "preview.svg", "comparison.txt"] {
+  for output_file in OutputFile.all {
+    name = output_file.file_name
     if would_replace(file, place_of(name, options)) {
       fail Failure { trouble: :cannot_start, message: "the machine file would replace {name}" }
     }
@@ -257,7 +286,7 @@ fn would_replace(file: Path, other: Path) -> Bool {
 
 fn write(output: Output, machine_file: MachineFile?, options: Options) {
   claim if succeeds {
-    every (name, contents) in output.files {
+    every (name, contents) in named_files(output) {
       any io.save(path, saved, _) returned _ {
         path == place_of(name, options) and saved == contents.bytes
       }
@@ -266,13 +295,17 @@ fn write(output: Output, machine_file: MachineFile?, options: Options) {
 
   io.make_folders(options.folder.path())
   check_machine_path(options)  // A path such as FOLDER/../DESIGN may have led nowhere until now.
-  for (name, _) in output.files {
+  for file in OutputFile.all {
+    name = file.file_name
     if io.is_same_file(options.design.path(), place_of(name, options)) {
       fail Failure { trouble: :cannot_start, message: "writing {name} would replace the design" }
     }
   }
 
-  for (name, contents) in output.files { io.save(place_of(name, options), contents) }
+  for file in OutputFile.all {
+    io.save(place_of(file.file_name, options), output.contents(file))
+  }
+
   if options.dst is some(file) and machine_file is some(made) {
     // On a disk that ignores case, two names only turn out to be one file once it exists.
     check_machine_path(options)
@@ -280,13 +313,13 @@ fn write(output: Output, machine_file: MachineFile?, options: Options) {
     io.save(file.path(), made.bytes)
   }
 
-  leftovers = name_leftovers(output, options)
+  leftovers = name_leftovers(options)
   io.with_stdout(add => add(output.summary + (machine_file?.summary else "") + leftovers))
 }
 
 // A line for each machine file in the folder that this run didn't write.
-fn name_leftovers(output: Output, options: Options) -> Text {
-  var written = output.files.map(((name, _)) => place_of(name, options))
+fn name_leftovers(options: Options) -> Text {
+  var written = OutputFile.all.map(file => place_of(file.file_name, options))
   if options.dst is some(file) { written.push(file.path()) }
 
   io.list_names(options.folder.path())
@@ -315,7 +348,7 @@ fn run(options: Options) {
         file == options.design.path()
           and routed == drawing
           and stitch_length == options.stitch_length.units
-          and (any (name, contents) in output.files {
+          and (any (name, contents) in named_files(output) {
             path == place_of(name, options) and saved == contents.bytes
           }
             or any make_machine_file(listed, _, size, shortest, _) returned made {

@@ -156,7 +156,7 @@ test "the shortest stitch may be longer than the stitch length" with scenarios {
 
 test "lengths that a split moves across a rounding are still shown the same" {
   drawing = design.parse("line 0,0 6.82,6.1\nline 0.005,-12 0.005,12")
-  expect route_design(drawing, 12_000).files[2].1 == """
+  expect route_design(drawing, 12_000).comparison == """
                        Old route      New route
     Cuts                       1              0
     Stitches                   3              7
@@ -185,7 +185,7 @@ test "the stitch length can be chosen" with scenarios {
 
 test "a gap is crossed by one link, even if that's longer than the stitch length" {
   drawing = design.parse("line -0.2,0 0,0\nline 0.3,0 0.4,0")
-  expect route_design(drawing, 100).files[0].1 == """
+  expect route_design(drawing, 100).stitch_list == """
     action,x_mm,y_mm,design_line
     start,-0.200,0.000,
     sew,-0.100,0.000,1
@@ -656,7 +656,7 @@ fn try_design(doodles: [Doodle], stitch_length: StitchLength, hoop: Hoop = Hoop 
   if figures.is_empty() { return }
 
   drawing = design.parse(figures.map(figure => figure.text).join("\n"))
-  rows = made_up.read_rows(route_design(drawing, stitch_length).files[0].1)
+  rows = made_up.read_rows(route_design(drawing, stitch_length).stitch_list)
   expect made_up.is_every_line_sewn(figures, rows)
   expect made_up.is_bare_fabric_left_bare(figures, rows)
   expect made_up.are_touching_lines_uncut(figures, rows)
@@ -732,7 +732,7 @@ fn try_machine_file(text: Str, stitch_length: StitchLength, shortest: ShortestSt
 
 // The file is made for the smallest hoop that it fits.
 fn try_setting(drawing: [Drawn], output: Output, shortest: ShortestStitch) {
-  rows = made_up.read_rows(output.files[0].1)
+  rows = made_up.read_rows(output.stitch_list)
   model = machine_model.sew(rows, shortest) catch small {
     message = "line {small.design_line}: this shape is too small for a machine to sew"
     _ = make_machine_file(

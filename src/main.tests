@@ -3,9 +3,15 @@ import random
 import server/scenarios {
   CommandResult, main_host, read_file, read_file_bytes, run_command, write_file,
 }
+import ./failure { Failure }
+import ./geometry
+import ./hoop { HoopSize }
 import ./machine
+import ./machine_file
 import ./machine_model { Hole }
 import ./made_up { Doodle, Hoop }
+import ./old_router { OldRouter, StitchLength }
+import ./routing { Output }
 import ./ruler
 import ./sketch
 
@@ -154,46 +160,12 @@ test "the shortest stitch may be longer than the stitch length" with scenarios {
   })
 }
 
-test "lengths that a split moves across a rounding are still shown the same" {
-  drawing = design.parse("line 0,0 6.82,6.1\nline 0.005,-12 0.005,12")
-  expect route_design(drawing, 12_000).comparison == """
-                       Old route      New route
-    Cuts                       1              0
-    Stitches                   3              7
-    Thread in all        52.5 mm        42.3 mm
-      on outlines        33.1 mm        33.1 mm
-      retracing           0.0 mm         9.2 mm
-      links               0.0 mm         0.0 mm
-      jumps              19.3 mm         0.0 mm
-
-    Both routes put the same length of thread on every outline.
-
-    Outline on         Old route      New route
-    line 1                9.1 mm         9.1 mm
-    line 2               24.0 mm        24.0 mm
-
-    """
-}
-
 test "the stitch length can be chosen" with scenarios {
   with_tool(() => {
     expect run_command("design out --stitch-length 0.5").stdout
       .contains("Stitches                  24")
     expect run_command("design out --stitch-length {each("0", "12.1", "long")}").exit_code == 2
   })
-}
-
-test "a gap is crossed by one link, even if that's longer than the stitch length" {
-  drawing = design.parse("line -0.2,0 0,0\nline 0.3,0 0.4,0")
-  expect route_design(drawing, 100).stitch_list == """
-    action,x_mm,y_mm,design_line
-    start,-0.200,0.000,
-    sew,-0.100,0.000,1
-    sew,0.000,0.000,1
-    link,0.300,0.000,
-    sew,0.400,0.000,2
-
-    """
 }
 
 test "a design with a mistake writes nothing" with scenarios {
@@ -230,21 +202,6 @@ test "trouble with files is reported, and the design is never overwritten" with 
   })
 }
 
-test "a wrong answer from the old module stops the run" {
-  drawing = design.parse("\nline 0,0 2,0")
-  OldRouter.sample.answer_next([])
-  expect route_design(drawing, 2500) fails Failure {
-    trouble: :failed_check,
-    message: "line 2: the sampler's points don't run from this outline's start to its end",
-  }
-
-  OldRouter.route.answer_next(OldRouter.route([sketch.lines([(0, 0), (1999, 0)])], 2500))
-  expect route_design(drawing, 2500) fails Failure {
-    trouble: :failed_check,
-    message: "line 2: the old and new routes put different lengths of thread on this outline",
-  }
-}
-
 test "it then exits with 4, and leaves an earlier stitch list alone" with scenarios {
   with_tool(() => {
     expect run_command("design out").exit_code == 0
@@ -261,15 +218,6 @@ test "it then exits with 4, and leaves an earlier stitch list alone" with scenar
     expect outcome.exit_code == 4 and outcome.stdout == ""
     expect read_file("out/stitches.csv") == earlier
   })
-}
-
-test "an old route that sews an outline which wasn't drawn is refused" {
-  outlines = [sketch.lines([(0, 0), (2000, 0)]), sketch.lines([(2000, 0), (2000, 900)])]
-  OldRouter.route.answer_next(OldRouter.route(outlines, 2500))
-  expect route_design(design.parse("line 0,0 2,0"), 2500) fails Failure {
-    trouble: :failed_check,
-    message: "the old route sews an outline that isn't in the design",
-  }
 }
 
 const three_files: List<Text> = ["out/stitches.csv", "out/preview.svg", "out/comparison.txt"]
@@ -656,7 +604,7 @@ fn try_design(doodles: [Doodle], stitch_length: StitchLength, hoop: Hoop = Hoop 
   if figures.is_empty() { return }
 
   drawing = design.parse(figures.map(figure => figure.text).join("\n"))
-  rows = made_up.read_rows(route_design(drawing, stitch_length).stitch_list)
+  rows = made_up.read_rows(routing.route_design(drawing, stitch_length).stitch_list)
   expect made_up.is_every_line_sewn(figures, rows)
   expect made_up.is_bare_fabric_left_bare(figures, rows)
   expect made_up.are_touching_lines_uncut(figures, rows)
@@ -724,18 +672,18 @@ test "so do designs of every size, anywhere on the fabric" {
 }
 
 // Reads back the design's machine file, at 0.3 mm and at another shortest stitch.
-fn try_machine_file(text: Str, stitch_length: StitchLength, shortest: ShortestStitch) {
+fn try_machine_file(text: Str, stitch_length: StitchLength, shortest: shape.ShortestStitch) {
   drawing = design.parse(text)
-  output = route_design(drawing, stitch_length)
+  output = routing.route_design(drawing, stitch_length)
   for setting in [3, shortest] { try_setting(drawing, output, setting) }
 }
 
 // The file is made for the smallest hoop that it fits.
-fn try_setting(drawing: [Drawn], output: Output, shortest: ShortestStitch) {
+fn try_setting(drawing: [Drawn], output: Output, shortest: shape.ShortestStitch) {
   rows = made_up.read_rows(output.stitch_list)
   model = machine_model.sew(rows, shortest) catch small {
     message = "line {small.design_line}: this shape is too small for a machine to sew"
-    _ = make_machine_file(
+    _ = machine_file.make_machine_file(
       output.route,
       drawing,
       HoopSize { width: 10, height: 10 },
@@ -755,7 +703,8 @@ fn try_setting(drawing: [Drawn], output: Output, shortest: ShortestStitch) {
   expect shortest > 3 or not is_close.has(false)
 
   size = HoopSize { width: side_for(model.width + spare), height: side_for(model.height + spare) }
-  made = make_machine_file(output.route, drawing, size, shortest, "x")
+
+  made = machine_file.make_machine_file(output.route, drawing, size, shortest, "x")
   path = machine.follow(made.bytes)
   expect_no_harm(path, rows, size)
 
@@ -804,7 +753,7 @@ fn expect_no_harm(path: [machine.Record], rows: [made_up.Row], size: HoopSize) {
 fn try_on_machine(
   doodles: [Doodle],
   stitch_length: StitchLength,
-  shortest: ShortestStitch,
+  shortest: shape.ShortestStitch,
   hoop: Hoop = Hoop {},
 ) {
   figures = doodles.map(doodle => hoop.draw(doodle)).filter(figure => figure.is_visible())
@@ -815,7 +764,7 @@ fn try_on_machine(
 test "a machine sews a made-up design" (
   doodles: List<Doodle>,
   stitch_length: StitchLength,
-  shortest: ShortestStitch,
+  shortest: shape.ShortestStitch,
 ) {
   set_time_limit(120s)
   try_on_machine(doodles, stitch_length, shortest)

@@ -1,4 +1,5 @@
 // Why a run stops: a message for the embroiderer, and the exit code that goes with it.
+import io
 
 pub table Trouble | exit_code: u8 {
   bad_design      | 1
@@ -11,4 +12,8 @@ pub data Failure { trouble: Trouble, message: Text }
 
 pub fn failure_at(line: Size, trouble: Trouble, message: Str) -> Failure {
   Failure { trouble, message: "line {line}: {message}" }
+}
+
+pub fn cannot_write(error: io.Error) -> Failure {
+  Failure { trouble: :cannot_write, message: "{error}" }
 }

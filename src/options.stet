@@ -30,3 +30,5 @@ pub Options is cli.Cli {
   hoop as "--hoop WxH",
   shortest_stitch as "--shortest-stitch MM"
 }
+
+pub fn Options.in_folder(self, name: Str) -> Path { "{@folder.path()}/{name}" }

@@ -58,10 +58,19 @@ fn Hoop.words(self, dots: [Dot]) -> Text {
 // 0.01 mm.
 pub data Figure { text: Text, pen: List<Point> }
 
-// An outline that goes nowhere is refused, which main.tests covers.
-pub fn Figure.is_visible(self) -> Bool { @pen.any(place => ruler.distance(place, @pen[0]) > 60.0) }
+pub data Design { text: Text, figures: List<Figure> }
 
-pub fn Hoop.draw(self, doodle: Doodle) -> Figure {
+// Leaves out the doodles that go nowhere, and returns none if they all do. Those would be refused,
+// which main.tests covers.
+pub fn Hoop.design(self, doodles: [Doodle]) -> Design? {
+  figures = doodles.map(doodle => @draw(doodle)).filter(figure => figure.is_visible())
+  if figures.is_empty() { return none }
+  Design { text: figures.map(figure => figure.text).join("\n"), figures }
+}
+
+fn Figure.is_visible(self) -> Bool { @pen.any(place => ruler.distance(place, @pen[0]) > 60.0) }
+
+fn Hoop.draw(self, doodle: Doodle) -> Figure {
   detail = (@scale - 1).isqrt() + 1
   (straight, bent) = (20 * detail, 60 * detail)
   match doodle {

@@ -1,19 +1,10 @@
 // These tests run the real main on a simulated machine.
-import random
 import server/scenarios {
   CommandResult, main_host, read_file, read_file_bytes, run_command, write_file,
 }
-import ./failure { Failure }
 import ./geometry
-import ./hoop { HoopSize }
 import ./machine
-import ./machine_file
-import ./machine_model { Hole }
-import ./made_up { Doodle, Hoop }
-import ./old_router { OldRouter, StitchLength }
-import ./routing { Output }
-import ./ruler
-import ./sketch
+import ./old_router { OldRouter }
 
 const design_text = """
   # A T whose stem stops just short, and a dash.
@@ -596,209 +587,4 @@ test "this run's machine file isn't named, on a disk that ignores case" with sce
     write_file("out/m.dst", "LA:old")
     expect closing_lines("design out --dst OUT/M.DST --hoop 100x100").size == 1
   })
-}
-
-// Routes the doodles, and judges the stitch list that comes out by each of the spec's rules.
-fn try_design(doodles: [Doodle], stitch_length: StitchLength, hoop: Hoop = Hoop {}) {
-  figures = doodles.map(doodle => hoop.draw(doodle)).filter(figure => figure.is_visible())
-  if figures.is_empty() { return }
-
-  drawing = design.parse(figures.map(figure => figure.text).join("\n"))
-  rows = made_up.read_rows(routing.route_design(drawing, stitch_length).stitch_list)
-  expect made_up.is_every_line_sewn(figures, rows)
-  expect made_up.is_bare_fabric_left_bare(figures, rows)
-  expect made_up.are_touching_lines_uncut(figures, rows)
-  for outline in 0..figures.size { expect made_up.is_retracing_on_thread(rows, outline) }
-
-  // A link is held to 0.3 mm above, whatever the stitch length.
-  for action in ["sew", "retrace"] {
-    expect made_up.longest(rows, action) <= F64(stitch_length + 2)
-  }
-
-  expect rows[1..].all(row => row.line.0 != row.line.1)
-
-  // No cut is wasted, since something is sewn before the first, between each two and after the
-  // last.
-  runs_that_sew = Set.of(rows.filter(row => row.action == "sew").map(row => row.run))
-  expect runs_that_sew.size == rows.count(row => row.action == "jump") + 1
-
-  old_moves = OldRouter.route(drawing.map(drawn => drawn.outline), stitch_length)
-  expect rows.count(row => row.action == "jump") <= old_moves[1..].count(move => move.is_jump)
-
-  var old_lengths = List.filled(figures.size, 0.0)
-  for at in 1..old_moves.size {
-    move = old_moves[at]
-    if not move.is_jump {
-      old_lengths[move.outline] += ruler.distance(old_moves[at - 1].to, move.to)
-    }
-  }
-
-  // The lengths agree to 0.005 mm over a whole outline, however often it's split.
-  for outline, old_length in old_lengths {
-    new_length = made_up.first_passes(rows, outline).sum(((from, to)) => ruler.distance(from, to))
-    expect (new_length - old_length).abs() <= 5.0
-  }
-}
-
-test "a made-up design keeps every rule" (doodles: List<Doodle>, stitch_length: StitchLength) {
-  set_time_limit(120s)
-  try_design(doodles, stitch_length)
-}
-
-test "so do 200 busy ones, at the usual stitch length" {
-  var rng = random.new(7)
-  for _ in 0..200 {
-    try_design(List.filled_by(2 + rng.below(10), _ => Doodle.random(edit rng)), 2500)
-  }
-}
-
-test "so do designs of every size, anywhere on the fabric" {
-  set_time_limit(120s)
-
-  // These are about 24 mm, 100 mm, 0.5 m, 2.4 m and 20 m across.
-  (scale, count, stitch_lengths) = each(
-    (1, 30, [100, 250, 12_000]),
-    (4, 30, [300, 2500, 12_000]),
-    (20, 21, [1000, 2500, 7000]),
-    (100, 6, [2500, 7000, 12_000]),
-    (830, 3, [12_000, 11_999, 9000]),
-  )
-
-  var rng = random.new(scale)
-  for index in 0..count {
-    doodles = List.filled_by(2 + rng.below(6), _ => Doodle.random(edit rng))
-    try_design(doodles, stitch_lengths[index % 3], Hoop.random(edit rng, scale))
-  }
-}
-
-// Reads back the design's machine file, at 0.3 mm and at another shortest stitch.
-fn try_machine_file(text: Str, stitch_length: StitchLength, shortest: shape.ShortestStitch) {
-  drawing = design.parse(text)
-  output = routing.route_design(drawing, stitch_length)
-  for setting in [3, shortest] { try_setting(drawing, output, setting) }
-}
-
-// The file is made for the smallest hoop that it fits.
-fn try_setting(drawing: [Drawn], output: Output, shortest: shape.ShortestStitch) {
-  rows = made_up.read_rows(output.stitch_list)
-  model = machine_model.sew(rows, shortest) catch small {
-    message = "line {small.design_line}: this shape is too small for a machine to sew"
-    _ = machine_file.make_machine_file(
-      output.route,
-      drawing,
-      HoopSize { width: 10, height: 10 },
-      shortest,
-      "x",
-    ) catch e {
-      expect e == Failure { trouble: :bad_design, message }
-      return
-    }
-
-    panic("a shape with one place was sewn")
-  }
-
-  // Where the model strays, the machine keeps other places, which may be 2 mm outside its box.
-  is_close = machine_model.are_close(model.shapes, rows)
-  spare = if is_close.has(false) { 40.0 } else { 0.0 }
-  expect shortest > 3 or not is_close.has(false)
-
-  size = HoopSize { width: side_for(model.width + spare), height: side_for(model.height + spare) }
-
-  made = machine_file.make_machine_file(output.route, drawing, size, shortest, "x")
-  path = machine.follow(made.bytes)
-  expect_no_harm(path, rows, size)
-
-  threads = machine.threads(path)
-  for run, thread in threads {
-    expect not is_close[run] or from_start(holes_of(thread)) == from_start(model.shapes[run])
-  }
-
-  short_count = threads.sum(thread => thread.count_stitches_under(shortest))
-  warning = "Stitches under {shortest / 10}.{shortest % 10} mm: {short_count}\n"
-  expect made.summary.cut('\n').1 == if short_count == 0 { "" } else { warning }
-
-  if is_close.has(false) { return }
-
-  expect threads.map(thread => holes_of(thread)) == model.shapes
-  expect threads.map(thread => thread.jump_count) == model.jump_counts()
-  expect made.summary == model.summary()
-}
-
-fn holes_of(thread: machine.Thread) -> List<Hole> {
-  thread.stitches.map(at => Hole { x: F64(at.x), y: F64(-at.y) })
-}
-
-fn from_start(holes: [Hole]) -> List<Hole> {
-  holes.map(hole => Hole { x: hole.x - holes[0].x, y: hole.y - holes[0].y })
-}
-
-fn side_for(tenths: F64) -> Int {
-  max((tenths / 10.0).ceil().to_int() else panic("a design is small"), 10)
-}
-
-// The rules that must always hold, judged without the model.
-fn expect_no_harm(path: [machine.Record], rows: [made_up.Row], size: HoopSize) {
-  expect path.all(at => at.x.abs() <= 5 * size.width and at.y.abs() <= 5 * size.height)
-  for at in 1..path.size {
-    length = F64(path[at].x - path[at - 1].x).hypot(F64(path[at].y - path[at - 1].y))
-    expect path[at].is_jump or if path[at - 1].is_jump { length == 0.0 } else { length >= 3.0 }
-  }
-
-  threads = machine.threads(path)
-  expect threads.size == rows.count(row => row.action == "jump") + 1
-
-  expect not machine_model.are_close(threads.map(thread => holes_of(thread)), rows).has(false)
-}
-
-fn try_on_machine(
-  doodles: [Doodle],
-  stitch_length: StitchLength,
-  shortest: shape.ShortestStitch,
-  hoop: Hoop = Hoop {},
-) {
-  figures = doodles.map(doodle => hoop.draw(doodle)).filter(figure => figure.is_visible())
-  if figures.is_empty() { return }
-  try_machine_file(figures.map(figure => figure.text).join("\n"), stitch_length, shortest)
-}
-
-test "a machine sews a made-up design" (
-  doodles: List<Doodle>,
-  stitch_length: StitchLength,
-  shortest: shape.ShortestStitch,
-) {
-  set_time_limit(120s)
-  try_on_machine(doodles, stitch_length, shortest)
-}
-
-test "it sews designs up to the largest hoop, with the shortest stitches and the longest" {
-  set_time_limit(120s)
-  (scale, stitch_length) = each((1, 100), (2, 290), (4, 2500), (12, 12_000), (41, 12_000))
-  var rng = random.new(scale)
-  for index in 0..12 {
-    doodles = List.filled_by(2 + rng.below(6), _ => Doodle.random(edit rng))
-    center = sketch.point(rng.below(18_000_000) - 9_000_000, rng.below(2000) - 1000)
-    try_on_machine(doodles, stitch_length, [4, 7, 10, 20][index % 4], Hoop { center, scale })
-  }
-}
-
-test "it sews scribbles whose stitches are near every limit, or refuses one that's too small" {
-  set_time_limit(120s)
-  moves = [0, 50, 149, 200, 250, 700, 1000, 11_950, 12_000]
-  var rng = random.new(3)
-  for index in 0..300 {
-    var text = ""
-    for _ in 0..=rng.below(3) {
-      var x = 50 * rng.below(2000) - 50_000, y = 50 * rng.below(2000) - 50_000
-      text += "line {geometry.millimetres(x - 1)},{geometry.millimetres(y)}"
-      for _ in 0..2 + rng.below(8) {
-        text += " {geometry.millimetres(x)},{geometry.millimetres(y)}"
-        move = moves[rng.below(moves.size)] * (2 * rng.below(2) - 1)
-        if rng.below(2) == 0 { x += move } else { y += move }
-      }
-
-      text += "\n"
-    }
-
-    try_machine_file(text, 12_000, 4 + index % 17)
-  }
 }

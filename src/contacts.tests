@@ -28,7 +28,7 @@ test "the grid finds just the pairs that a ruler says touch" (ends: [(Near, Near
   compare_with_a_ruler(segments)
 }
 
-test "so it does for outlines of long and short stitches, anywhere on the fabric" (seed: u32) {
+test "the grid agrees with a ruler on long and short stitches, anywhere on the fabric" (seed: u32) {
   var rng = random.new(seed), segments = List<Segment>()
   step = [3, 400, 2000, 8500][rng.below(4)]
   edge = geometry.max_coordinate - 7 * step

@@ -37,16 +37,16 @@ pub fn check(stage: Stage, options: Options) {
   if stage.checks_output_files { refuse_output_over_design(options) }
 }
 
-fn refusal(message: Str) -> Failure { Failure { trouble: :cannot_start, message } }
+fn refused(message: Str) -> Failure { Failure { trouble: :cannot_start, message } }
 
 fn refuse_a_file_of_the_run(file: Path, options: Options) {
   if would_replace(file, options.design.path()) {
-    fail refusal("the machine file would replace the design")
+    fail refused("the machine file would replace the design")
   }
 
   for output in OutputFile.all {
     if would_replace(file, options.in_folder(output.file_name)) {
-      fail refusal("the machine file would replace {output.file_name}")
+      fail refused("the machine file would replace {output.file_name}")
     }
   }
 }
@@ -58,7 +58,7 @@ fn refuse_other_contents(file: Path, stage: Stage) {
   }
 
   if not is_replaceable {
-    fail refusal("\"{file.display()}\" isn't a machine file, so it won't be replaced")
+    fail refused("\"{file.display()}\" isn't a machine file, so it won't be replaced")
   }
 }
 
@@ -72,7 +72,7 @@ fn refuse_output_over_design(options: Options) {
     }
 
     if is_design {
-      fail refusal("writing {output.file_name} would replace the design")
+      fail refused("writing {output.file_name} would replace the design")
     }
   }
 }
@@ -107,6 +107,6 @@ fn may_replace(file: Path) -> Bool {
     existing = io.open(file)
     existing.size() == 0 or (existing.read_exact(0, 3) is some(start) and start == "LA:".bytes)
   } catch e {
-    fail refusal("{e}")
+    fail refused("{e}")
   }
 }

@@ -14,7 +14,8 @@ import ./shape
 // So the claims on `run` cover all that the program saves.
 claim never uses files except [files.read, run]
 
-fn main() -> u8 {
+// This is public so that tests of other modules can run the command.
+pub fn main() -> u8 {
   options = cli.read<Options>("stitch-router") catch e { return cli.report(e) }
   run(options) catch e {
     return io.report(e.trouble.exit_code, "stitch-router: {system.unquoted_line(e.message)}")

@@ -1,25 +1,9 @@
-// These tests run the real main on a simulated machine.
-import server/scenarios {
-  CommandResult, main_host, read_file, read_file_bytes, run_command, write_file,
-}
+// The command's options, output and exit codes. Its care of files is in file_checks.tests.
+import server/scenarios { CommandResult, read_file, read_file_bytes, run_command, write_file }
+import ./command { closing_lines, has_written_nothing, refusal, three_files, with_tool }
 import ./geometry
 import ./machine
 import ./old_router { OldRouter }
-
-const design_text = """
-  # A T whose stem stops just short, and a dash.
-  line 0,0 6,0
-  line 1,0.2 1,4.2
-  line 10,0 10,2
-  """
-
-fn with_tool(scene: fn()) {
-  scenarios.run(main, autostart: false, files: [("design", design_text)], scene)
-}
-
-fn refusal(exit_code: u8, message: Str) -> CommandResult {
-  CommandResult { exit_code, stderr: "stitch-router: {message}\n" }
-}
 
 test "a design gives a stitch list, a preview and a comparison" with scenarios {
   summary = """
@@ -177,23 +161,8 @@ test "a design with a mistake writes nothing" with scenarios {
   })
 }
 
-test "trouble with files is reported, and the design is never overwritten" with scenarios {
-  with_tool(() => {
-    expect run_command("x out") == refusal(2, "\"x\": no such file or folder")
-    expect run_command("design design").exit_code == 3
-
-    write_file("comparison.txt", design_text)
-    expect run_command("comparison.txt .")
-      == refusal(2, "writing comparison.txt would replace the design")
-    expect read_file("comparison.txt") == design_text and read_file("stitches.csv") is none
-
-    write_file("out/comparison.txt", design_text)
-    expect run_command("out/comparison.txt out")
-      == refusal(2, "writing comparison.txt would replace the design")
-  })
-}
-
-test "it then exits with 4, and leaves an earlier stitch list alone" with scenarios {
+test "a wrong answer from the old module exits with 4, and leaves an earlier stitch list alone"
+    with scenarios {
   with_tool(() => {
     expect run_command("design out").exit_code == 0
     earlier = read_file("out/stitches.csv")
@@ -210,10 +179,6 @@ test "it then exits with 4, and leaves an earlier stitch list alone" with scenar
     expect read_file("out/stitches.csv") == earlier
   })
 }
-
-const three_files: List<Text> = ["out/stitches.csv", "out/preview.svg", "out/comparison.txt"]
-
-fn has_written_nothing() -> Bool { main_host().edit_disk(disk => disk.changes_tried) == 0 }
 
 test "a machine file adds a line to the summary, and changes no other file" with scenarios {
   (text, stitch_length, hoop, report, record_count) = each(
@@ -369,7 +334,8 @@ test "stitches under the shortest stitch are counted, after the machine file's l
   })
 }
 
-test "a lock isn't counted, and nor is a stitch of just that length" with scenarios {
+test "a lock isn't counted as short, and nor is a stitch of just the shortest length"
+    with scenarios {
   with_tool(() => {
     write_file("design", "line 0,0 20,0 20,2\n")
     write_file("empty.dst", "")
@@ -424,167 +390,5 @@ test "the help describes the shortest stitch" with scenarios {
   with_tool(() => {
     help = run_command("--help").stdout
     expect help.contains("--shortest-stitch MM") and help.contains("(0.3 by default)")
-  })
-}
-
-test "the machine file can't be another file of the run, which is checked first" with scenarios {
-  (file, replaced) = each(
-    ("design", "the design"),
-    ("./design", "the design"),
-    ("out/stitches.csv", "stitches.csv"),
-    ("./out//preview.svg", "preview.svg"),
-    ("out/./comparison.txt", "comparison.txt"),
-  )
-
-  with_tool(() => {
-    write_file("design", each("line 0,0 20,0\n", "circle 0,0 0.1\n", "line 0,0 200,0\n"))
-    expect run_command("design out --dst {file} --hoop 100x100")
-      == refusal(2, "the machine file would replace {replaced}")
-    expect has_written_nothing()
-  })
-}
-
-fn not_a_machine_file(file: Str) -> CommandResult {
-  refusal(2, "\"{file}\" isn't a machine file, so it won't be replaced")
-}
-
-test "the machine file doesn't replace another design" with scenarios {
-  with_tool(() => {
-    write_file("rose.txt", "line 0,0 20,0\n")
-    write_file("tulip.txt", "line 0,0 0,30\n")
-    outcome = run_command("rose.txt out --dst tulip.txt --hoop 100x100")
-    expect read_file("tulip.txt") == "line 0,0 0,30\n"
-    expect outcome == not_a_machine_file("tulip.txt") and has_written_nothing()
-  })
-}
-
-test "a FILE that holds something else is refused before a mistake in the design" with scenarios {
-  with_tool(() => {
-    write_file("design", "line 0,0\n")
-    write_file("notes.txt", "Buy blue thread.\n")
-    expect run_command("design out --dst notes.txt --hoop 100x100")
-      == not_a_machine_file("notes.txt")
-  })
-}
-
-type Opening = Int where 0 <= it <= 3
-
-// The file starts with some or all of a machine file's first three bytes.
-test "a file is replaced just if it's empty or a machine file" (opening: Opening, rest: List<u8>)
-    with scenarios {
-  held = concat(["LA:".first_bytes(opening), rest])
-  (file, spelled) = each(("x.dst", "x.dst"), ("out/notes", "./out//notes"), ("x", "out/../x"))
-  with_tool(() => {
-    write_file(file, held)
-    outcome = run_command("design out --dst {spelled} --hoop 100x100")
-    if held.is_empty() or held.starts_with("LA:") {
-      expect outcome.exit_code == 0
-      expect read_file_bytes(file) is some(made) and machine.threads(machine.follow(made)).size == 2
-    } else {
-      expect read_file_bytes(file) == held and outcome == not_a_machine_file(spelled)
-      expect three_files.all(name => read_file(name) is none)
-    }
-  })
-}
-
-test "a file that only resembles a machine file is kept" with scenarios {
-  held = each("L", "LA", "la:x", "LA x", " LA:x", "\nLA:x", "\u{feff}LA:x", "\n", "\u{0}")
-  with_tool(() => {
-    write_file("x.dst", held)
-    expect run_command("design out --dst x.dst --hoop 100x100") == not_a_machine_file("x.dst")
-    expect read_file("x.dst") == held and has_written_nothing()
-  })
-}
-
-test "it's kept whichever of the run's calls to the disk fails" with scenarios {
-  with_tool(() => {
-    write_file("tulip.txt", "line 0,0 0,30\n")
-    call = each(0..40)
-    main_host().edit_disk(disk => { disk.failing_calls = [call] })
-    expect run_command("design out --dst tulip.txt --hoop 100x100").exit_code == 2
-    expect read_file("tulip.txt") == "line 0,0 0,30\n"
-  })
-}
-
-test "a machine file that can't be written exits with 3, after the other files" with scenarios {
-  file = each("missing/x.dst", "design/x.dst", "out/stitches.csv/x.dst", "out", "out/..", ".")
-  with_tool(() => {
-    outcome = run_command("design out --dst {file} --hoop 100x100")
-    expect outcome.exit_code == 3 and outcome.stdout == "" and outcome.stderr.contains(file)
-    expect three_files.all(name => read_file(name) is not none)
-  })
-}
-
-// What a run prints after the comparison.
-fn closing_lines(arguments: Str) -> List<Text> {
-  outcome = run_command(arguments)
-  expect outcome.exit_code == 0 and outcome.stderr == ""
-  (_, some(rest)) = outcome.stdout.cut_text("on every outline.\n") else panic("there's no summary")
-  expect read_file("out/comparison.txt") is some(report)
-    and report.starts_with("{outcome.stdout.trim_suffix(rest)}\nOutline on")
-  rest.lines().map(line => copy line)
-}
-
-test "a machine file that an earlier run left in the folder is named" with scenarios {
-  with_tool(() => {
-    write_file("rose.txt", "line 0,0 20,0\n")
-    write_file("tulip.txt", "line 0,0 0,30\n")
-    for name in ["m.dst", "b.dst", "Z.DST", "a.dst.txt", "done/c.dst"] {
-      write_file("out/{name}", "LA:old\n")
-    }
-
-    expect closing_lines("rose.txt out --dst out/m.dst --hoop 100x100") == [
-      "Machine file: 20.0 x 0.0 mm, stitches 17, left out 0",
-      "Not from this run: Z.DST",
-      "Not from this run: b.dst",
-    ]
-
-    expect closing_lines("tulip.txt out")
-      == ["Not from this run: Z.DST", "Not from this run: b.dst", "Not from this run: m.dst"]
-  })
-}
-
-// These are in the order of their bytes, and `is_named` says which a summary has to account for.
-table Neighbor | path: Str           | is_named: Bool {
-  bare         | "out/.dst"          | true
-  capital      | "out/Z.DST"         | true
-  spaced       | "out/a b.Dst"       | true
-  longer       | "out/a.dst.txt"     | false
-  plain        | "out/m.dst"         | true
-  no_dot       | "out/mdst"          | false
-  below        | "out/old.dst/m.dst" | false
-  accented     | "out/é.dsT"         | true
-  elsewhere    | "m.dst"             | false
-}
-
-// Each is a run's FILE, if it has one.
-type Runs = List<Neighbor?> where it.size <= 5
-
-test "after any runs, each machine file in the folder is the last run's or is named" (
-  runs: Runs,
-  found: List<Neighbor>,
-) with scenarios {
-  with_tool(() => {
-    for neighbor in found + [Neighbor.below] { write_file(neighbor.path, "LA:old") }
-    for written in runs {
-      others = Neighbor.all.filter(neighbor => written != neighbor)
-      held = others.map(other => read_file_bytes(other.path))
-      options = if written is some(file) { "--dst './{file.path}' --hoop 100x100" } else { "" }
-      lines = closing_lines("design out {options}")
-
-      stale = others
-        .filter(other => other.is_named and read_file_bytes(other.path) is not none)
-        .map(other => "Not from this run: {other.path.trim_prefix("out/")}")
-      expect lines[Int(written is not none)..] == stale
-      expect others.map(other => read_file_bytes(other.path)) == held
-    }
-  })
-}
-
-test "this run's machine file isn't named, on a disk that ignores case" with scenarios {
-  with_tool(() => {
-    main_host().edit_disk(disk => { disk.ignores_case = true })
-    write_file("out/m.dst", "LA:old")
-    expect closing_lines("design out --dst OUT/M.DST --hoop 100x100").size == 1
   })
 }

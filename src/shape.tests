@@ -13,7 +13,7 @@ test "a place is measured from the last one kept, and not from the one before it
   expect keep_places(points(creeping), 3) == places([(0, 0), (3, 0), (6, 0)])
 }
 
-test "the distance is measured in a straight line" {
+test "the distance between places is measured in a straight line" {
   expect keep_places(points([(0, 0), (200, 200), (100, 300)]), 3) == places([(0, 0), (1, 3)])
 }
 
@@ -62,7 +62,7 @@ test "a stitch is split only if it goes over 12.1 mm in x or in y" {
     == places([(0, 0), (61, 0), (122, 0), (122, -61), (122, -122)])
 }
 
-test "its middle is the same whichever way it's sewn" {
+test "a long stitch's middle is the same whichever way it's sewn" {
   expect split_long_stitches(places([(0, 0), (-123, 5), (0, 0)]))
     == places([(0, 0), (-61, 3), (-123, 5), (-61, 3), (0, 0)])
 }

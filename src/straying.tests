@@ -47,7 +47,7 @@ fn measure(path: [Point], other: [Point]) -> F64 {
   farthest
 }
 
-test "it agrees with a ruler, on scribbles across the grid's lines" {
+test "straying is measured as a ruler would, on scribbles across the grid's lines" {
   var rng = random.new(1), near_count = 0, far_count = 0
   for _ in 0..1000 {
     spots = List.filled_by(9, _ => point(100 * rng.below(24) - 1200, 100 * rng.below(24) + 800))

@@ -1,16 +1,4 @@
-import ./sketch { lines, point }
-import ./strokes { Purpose }
-
-// Strokes from 0,0 through each of these points.
-fn through(stops: [(Int, Int, Purpose)]) -> List<Stroke> {
-  var route = List<Stroke>(), from = point(0, 0)
-  for (x, y, purpose) in stops {
-    route.push(Stroke { from, to: point(x, y), purpose })
-    from = point(x, y)
-  }
-
-  route
-}
+import ./sketch { lines, through }
 
 test "the report sets jumps, links and retracing apart from the outlines" {
   old_route = through([(2000, 0, :sew(0)), (500, 200, :jump), (500, 1200, :sew(1))])

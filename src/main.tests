@@ -180,6 +180,16 @@ test "a wrong answer from the old module exits with 4, and leaves an earlier sti
   })
 }
 
+// Runs the design with and without a machine file, whose options may only add to the summary.
+fn expect_only_a_report(stitch_length: Str, machine_options: Str, report: Str) {
+  plain = run_command("design plain --stitch-length {stitch_length}")
+  expect run_command("design out --stitch-length {stitch_length} {machine_options}")
+    == CommandResult { stdout: "{plain.stdout}Machine file: {report}\n" }
+  for path in three_files {
+    expect read_file(path) is some(written) and read_file(path.replace("out/", "plain/")) == written
+  }
+}
+
 test "a machine file adds a line to the summary, and changes no other file" with scenarios {
   (text, stitch_length, hoop, report, record_count) = each(
     ("line 0,0 20,0\n", "2.5", "100x100", "20.0 x 0.0 mm, stitches 17, left out 0", 20),
@@ -208,16 +218,11 @@ test "a machine file adds a line to the summary, and changes no other file" with
 
   with_tool(() => {
     write_file("design", text)
-    command = "design out --stitch-length {stitch_length}"
-    outcome = run_command("{command} --dst out/design.dst --hoop {hoop}")
-    written = three_files.map(name => read_file(name))
+    expect_only_a_report(stitch_length, "--dst out/design.dst --hoop {hoop}", report)
+
     file = read_file_bytes("out/design.dst") else panic("there's no machine file")
     expect file.starts_with("LA:design.dst      \r") and machine.follow(file).size == record_count
-
-    summary = run_command(command).stdout.strip_suffix("Not from this run: design.dst\n")
-      else panic("the first run's machine file wasn't named")
-    expect outcome == CommandResult { stdout: "{summary}Machine file: {report}\n" }
-    expect written == three_files.map(name => read_file(name))
+    expect closing_lines("design out") == ["Not from this run: design.dst"]
   })
 }
 
@@ -298,12 +303,8 @@ test "the shortest stitch changes only the machine file and its line" with scena
 
   with_tool(() => {
     write_file("design", text)
-    command = "design out --stitch-length {stitch_length}"
-    outcome = run_command("{command} --dst x.dst --hoop {hoop} --shortest-stitch {shortest}")
-    written = three_files.map(name => read_file(name))
-    expect outcome
-      == CommandResult { stdout: "{run_command(command).stdout}Machine file: {report}\n" }
-    expect written == three_files.map(name => read_file(name))
+    machine_options = "--dst x.dst --hoop {hoop} --shortest-stitch {shortest}"
+    expect_only_a_report(stitch_length, machine_options, report)
   })
 }
 

@@ -1,8 +1,4 @@
-import ./sketch { point }
-
-fn stroke(from: (Int, Int), to: (Int, Int), purpose: Purpose) -> Stroke {
-  Stroke { from: point(from.0, from.1), to: point(to.0, to.1), purpose }
-}
+import ./sketch { through }
 
 // The path data of each panel's layer that has this color, followed by the legend's.
 fn drawn_in(color: Str, picture: Str) -> List<Text> {
@@ -12,11 +8,9 @@ fn drawn_in(color: Str, picture: Str) -> List<Text> {
 }
 
 test "each route is drawn to fit its panel, with jumps and retracing in their own colors" {
-  first = stroke((-1000, 0), (3000, 0), :sew(0))
-  last = stroke((0, 0), (0, 2000), :sew(1))
   picture = svg(
-    [first, stroke((3000, 0), (0, 0), :jump), last],
-    [first, stroke((3000, 0), (0, 0), :retrace(0)), last],
+    through([(3000, 0, :sew(0)), (0, 0, :jump), (0, 2000, :sew(1))], start: (-1000, 0)),
+    through([(3000, 0, :sew(0)), (0, 0, :retrace(0)), (0, 2000, :sew(1))], start: (-1000, 0)),
   )
 
   expect picture.contains("Old route: 1 cut<") and picture.contains("New route: 0 cuts<")
@@ -26,6 +20,6 @@ test "each route is drawn to fit its panel, with jumps and retracing in their ow
 }
 
 test "a design with no width is centered" {
-  route = [stroke((5, 5), (5, 6), :sew(0))]
+  route = through([(5, 6, :sew(0))], start: (5, 5))
   expect drawn_in(Layer.sewing.color, svg(route, route))[0] == "M240.0 0.0L240.0 480.0"
 }

@@ -1,16 +1,10 @@
 import random
-import ./contacts
 import ./old_router { StitchLength }
 import ./outline { Outline }
 import ./ruler
 import ./sampling
-import ./sketch { circle, lines }
+import ./sketch { circle, graph_of, lines }
 import ./stitch_graph { Edge }
-
-fn graph_of(outlines: [Outline], stitch_length: StitchLength = 2500) -> StitchGraph {
-  segments = sampling.sample(outlines, stitch_length)
-  StitchGraph(segments, contacts.find(segments))
-}
 
 fn length_of(edge: Edge, joined: StitchGraph) -> F64 {
   ruler.distance(joined.points[edge.from], joined.points[edge.to])
@@ -18,7 +12,7 @@ fn length_of(edge: Edge, joined: StitchGraph) -> F64 {
 
 // The length of drawn line that's sewn twice, to the nearest millimetre.
 fn retraced(outlines: [Outline], stitch_length: StitchLength = 2500) -> F64 {
-  joined = graph_of(outlines, stitch_length)
+  joined = graph_of(sampling.sample(outlines, stitch_length))
   var total = 0.0
   for index, passes in count_passes(joined) {
     if passes == 2 { total += length_of(joined.edges[index], joined) }
@@ -167,7 +161,8 @@ type Place = Int where 0 <= it <= 9
 test "no edge is sewn three times, and a shape is left with at most two odd nodes" (
   ends: [(Place, Place, Place, Place)],
 ) {
-  joined = graph_of(ends.map(((a, b, c, d)) => lines([(a * 700, b * 700), (c * 700 + 1, d * 700)])))
+  outlines = ends.map(((a, b, c, d)) => lines([(a * 700, b * 700), (c * 700 + 1, d * 700)]))
+  joined = graph_of(sampling.sample(outlines, 2500))
   var degrees = List.filled(joined.points.size, 0)
   for index, passes in count_passes(joined) {
     edge = joined.edges[index]

@@ -1,6 +1,4 @@
-import ./sketch { points, stitch }
-
-fn graph_of(segments: [Segment]) -> StitchGraph { StitchGraph(segments, contacts.find(segments)) }
+import ./sketch { graph_of, points, stitch }
 
 test "a segment is split in order where others cross it or end on it" {
   joined = graph_of([

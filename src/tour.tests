@@ -1,10 +1,9 @@
-import ./contacts
 import ./retracing
 import ./segment { Segment }
-import ./sketch { move, stitch }
+import ./sketch { graph_of, move, stitch }
 
 fn tour_of(segments: [Segment]) -> List<Move> {
-  joined = StitchGraph(segments, contacts.find(segments))
+  joined = graph_of(segments)
   walk(joined, retracing.count_passes(joined))
 }
 

@@ -4,7 +4,7 @@ import ./sketch
 
 fn file_for(pairs: List<(Int, Int)>) -> List<u8> {
   size = HoopSize { width: 100, height: 100 }
-  encode(MachineRoute.plan(sketch.route_through([pairs]), size, max_steps), "rose.dst")
+  encode(MachineRoute.plan(sketch.route_through([pairs]), size, max_steps, 3), "rose.dst")
 }
 
 expect record(25, 0, false) == [0x01, 0x06, 0x03]

@@ -26,7 +26,8 @@ spec fn breaks_no_thread(steps: [Step]) -> Bool {
   every at, step in steps {
     step.is_jump
       or (at > 0
-        and (steps[at - 1].to == step.to or rules.is_long_enough(steps[at - 1].to, step.to)))
+        and (steps[at - 1].to == step.to
+          or rules.are_apart(steps[at - 1].to, step.to, rules.least_stitch)))
   }
 }
 
@@ -48,7 +49,7 @@ pub fn MachineRoute.plan(
   route: [Stroke],
   size: HoopSize,
   max_steps: Size,
-  shortest: ShortestStitch = shape.least_stitch,
+  shortest: ShortestStitch,
 ) -> MachineRoute {
   claim if succeeds {
     every step in result.steps { rules.is_in_hoop(step.to, result.bounds.centre(), size) }
@@ -58,7 +59,7 @@ pub fn MachineRoute.plan(
 
   var shapes = List<List<Place>>(), left_out = 0
   for uncut in route.split_where(stroke => stroke.purpose is :jump) {
-    invariant every places in shapes { rules.has_no_short_stitch(places) }
+    invariant every places in shapes { rules.are_spaced(places, rules.least_stitch) }
 
     points = points_of(uncut)
     kept = shape.keep_places(points, shortest)
@@ -126,7 +127,7 @@ fn add_shape(edit steps: List<Step>, needle: Place, places: [Place]) {
     (old steps).has(step) or rules.is_between(step.to, needle, places[0]) or places.has(step.to)
   }
 
-  claim if breaks_no_thread(old steps) and rules.has_no_short_stitch(places) {
+  claim if breaks_no_thread(old steps) and rules.are_spaced(places, rules.least_stitch) {
     breaks_no_thread(steps)
   }
 

@@ -3,6 +3,11 @@ import ./sketch { places, route_through }
 const small_hoop = HoopSize { width: 10, height: 10 }
 const large_hoop = HoopSize { width: 1000, height: 1000 }
 
+// At the lowest setting, which is 0.3 mm.
+fn plan(route: [Stroke], size: HoopSize, max_steps: Size) -> MachineRoute {
+  MachineRoute.plan(route, size, max_steps, 3)
+}
+
 fn jumps_to(pairs: [(Int, Int)]) -> List<Step> {
   places(pairs).map(to => Step { to, is_jump: true })
 }
@@ -12,7 +17,7 @@ fn stitches_to(pairs: [(Int, Int)]) -> List<Step> {
 }
 
 test "the needle jumps from the centre, sinks, and sews the shape between its locks" {
-  planned = MachineRoute.plan(route_through([[(0, 0), (200, 0), (12_200, 0)]]), large_hoop, 99)
+  planned = plan(route_through([[(0, 0), (200, 0), (12_200, 0)]]), large_hoop, 99)
   expect planned.steps
     == jumps_to([(41, 0), (20, 0), (0, 0)])
       + stitches_to([(0, 0), (10, 0), (0, 0), (10, 0), (0, 0), (61, 0), (122, 0)])
@@ -30,21 +35,17 @@ test "a shape is reached by the fewest jumps that can, but at least three" {
 }
 
 test "a place that's left out doesn't count toward the box" {
-  planned = MachineRoute.plan(route_through([[(0, 0), (10_000, 0), (10_200, 0)]]), small_hoop, 99)
+  planned = plan(route_through([[(0, 0), (10_000, 0), (10_200, 0)]]), small_hoop, 99)
   expect planned.summary() == "Machine file: 10.0 x 0.0 mm, stitches 10, left out 1\n"
 }
 
 test "a shape that keeps one place is refused first, then the size, and then the count" {
   (dash, far_dash) = ([(0, 0), (900, 0)], [(10_100, 0), (9000, 0)])
   dot = [(5000, 0), (5200, 200)]
-  expect MachineRoute.plan(
-    route_through([dash, far_dash, dot, dot]),
-    small_hoop,
-    0,
-  ) fails :too_small(2)
-  expect MachineRoute.plan(route_through([dash, far_dash]), small_hoop, 0) fails :too_large(_)
-  expect MachineRoute.plan(route_through([dash, far_dash]), large_hoop, 25) fails :too_many_steps
-  expect MachineRoute.plan(route_through([dash, far_dash]), large_hoop, 26).steps.size == 26
+  expect plan(route_through([dash, far_dash, dot, dot]), small_hoop, 0) fails :too_small(2)
+  expect plan(route_through([dash, far_dash]), small_hoop, 0) fails :too_large(_)
+  expect plan(route_through([dash, far_dash]), large_hoop, 25) fails :too_many_steps
+  expect plan(route_through([dash, far_dash]), large_hoop, 26).steps.size == 26
 }
 
 test "the refusal names the shape's first outline, even if that isn't sewn first" {
@@ -53,5 +54,5 @@ test "the refusal names the shape's first outline, even if that isn't sewn first
     route[at].purpose = purpose
   }
 
-  expect MachineRoute.plan(route, small_hoop, 99) fails :too_small(4)
+  expect plan(route, small_hoop, 99) fails :too_small(4)
 }

@@ -1,7 +1,11 @@
-// The terms that the claims about the machine file use. Lengths are in tenths of a millimetre, and
-// the numbers are the ticket's own.
+// The terms that the claims about the machine file use. They say that the needle stays in the hoop,
+// and that its stitches keep their distance. Lengths are in tenths of a millimetre.
 import ./hoop { HoopSize }
 import ./place { Place }
+
+// No stitch that moves may be under 0.3 mm, whatever the setting. The code doesn't use this
+// constant, so a slip in its own can't change the claims too.
+pub const least_stitch = 3
 
 // It's in the box that has these two opposite corners.
 pub spec fn is_between(place: Place, a: Place, b: Place) -> Bool {
@@ -22,19 +26,11 @@ pub spec fn are_among(places: [Place], others: [Place]) -> Bool {
   }
 }
 
-pub spec fn is_long_enough(from: Place, to: Place) -> Bool {
-  (to.x - from.x) * (to.x - from.x) + (to.y - from.y) * (to.y - from.y) >= 3 * 3
+pub spec fn are_apart(from: Place, to: Place, distance: Int) -> Bool {
+  (to.x - from.x) * (to.x - from.x) + (to.y - from.y) * (to.y - from.y) >= distance * distance
 }
 
-pub spec fn has_no_short_stitch(places: [Place]) -> Bool {
-  every at in 1..places.size { is_long_enough(places[at - 1], places[at]) }
-}
-
-pub spec fn are_apart(from: Place, to: Place, shortest: Int) -> Bool {
-  (to.x - from.x) * (to.x - from.x) + (to.y - from.y) * (to.y - from.y) >= shortest * shortest
-}
-
-// Each of the places is at least `shortest` from the one before it.
-pub spec fn are_spaced(places: [Place], shortest: Int) -> Bool {
-  every at in 1..places.size { are_apart(places[at - 1], places[at], shortest) }
+// Each of the places is at least `distance` from the one before it.
+pub spec fn are_spaced(places: [Place], distance: Int) -> Bool {
+  every at in 1..places.size { are_apart(places[at - 1], places[at], distance) }
 }

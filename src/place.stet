@@ -37,7 +37,8 @@ pub fn Place.toward(self, other: Place, part: Int, whole: Int) -> Place {
 pub fn Place.halfway_to(self, other: Place) -> Place {
   claim result.x == (@x + other.x + 1).floor_div(2) and result.y == (@y + other.y + 1).floor_div(2)
   claim if @reach_to(other) > max_reach {
-    rules.is_long_enough(self, result) and rules.is_long_enough(result, other)
+    rules.are_apart(self, result, rules.least_stitch)
+      and rules.are_apart(result, other, rules.least_stitch)
   }
 
   @toward(other, 1, 2)

@@ -4,10 +4,11 @@ import ./machine_rules as rules
 import ./place { Place, max_reach }
 import ./straying
 
-// A shorter stitch breaks any thread.
+// Any thread breaks on a stitch that's under this, so it's the lowest setting, and the default.
 pub const least_stitch = 3
 
-// The distance under which places are crowded, in tenths of a millimetre.
+// The setting of --shortest-stitch, in tenths of a millimetre. Places that are nearer than this are
+// *crowded*, and a stitch between them is *short*.
 pub type ShortestStitch = Int where least_stitch <= it <= 20
 
 const lock_length = 10
@@ -17,8 +18,9 @@ const room_for_rounding = 100
 
 // Leaves out the crowded places, unless the machine would then stray from the stitch list.
 pub fn keep_places(points: [Point], shortest: ShortestStitch) -> List<Place> {
-  claim rules.has_no_short_stitch(result)
-  claim rules.are_spaced(result, shortest) or (shortest > 3 and is_sewn_closely returned false)
+  claim rules.are_spaced(result, rules.least_stitch)
+  claim rules.are_spaced(result, shortest)
+    or (shortest > rules.least_stitch and is_sewn_closely returned false)
 
   spaced = leave_out_crowded(points, shortest)
 
@@ -32,7 +34,7 @@ pub fn keep_places(points: [Point], shortest: ShortestStitch) -> List<Place> {
 
 // Rounds the points, and leaves out each that's too near the last one kept.
 fn leave_out_crowded(points: [Point], shortest: ShortestStitch) -> List<Place> {
-  claim rules.has_no_short_stitch(result) and rules.are_spaced(result, shortest)
+  claim rules.are_spaced(result, rules.least_stitch) and rules.are_spaced(result, shortest)
 
   var kept = List<Place>()
   for point in points {
@@ -67,7 +69,7 @@ fn is_sewn_closely(kept: [Place], points: [Point]) -> Bool {
 
 // Leaves out a crowded place only if the stitch that skips it passes close by.
 fn follow_closely(points: [Point], shortest: ShortestStitch) -> List<Place> {
-  claim rules.has_no_short_stitch(result)
+  claim rules.are_spaced(result, rules.least_stitch)
 
   var kept: List<Place> = [Place.nearest(points[0])], at = 0
   loop {
@@ -82,7 +84,11 @@ fn follow_closely(points: [Point], shortest: ShortestStitch) -> List<Place> {
 fn next_to_keep(points: [Point], start: Size, shortest: ShortestStitch) -> Size? {
   claim if result is some(next) {
     next < points.size
-      and rules.is_long_enough(Place.nearest(points[start]), Place.nearest(points[next]))
+      and rules.are_apart(
+        Place.nearest(points[start]),
+        Place.nearest(points[next]),
+        rules.least_stitch,
+      )
   }
 
   (from, later) = (Place.nearest(points[start]), points[start + 1..])
@@ -90,7 +96,8 @@ fn next_to_keep(points: [Point], start: Size, shortest: ShortestStitch) -> Size?
     else farthest_stray(later, from, from, straying.limit))
 
   loop {
-    invariant 0 <= end < later.size and rules.is_long_enough(from, Place.nearest(later[end]))
+    invariant 0 <= end < later.size
+      and rules.are_apart(from, Place.nearest(later[end]), rules.least_stitch)
 
     to = Place.nearest(later[end])
     may_be_last = to.point().distance(points[points.size - 1]) <= F64(straying.limit)
@@ -103,7 +110,8 @@ fn next_to_keep(points: [Point], start: Size, shortest: ShortestStitch) -> Size?
 // The skipped point that's farthest from the stitch, if it's more than `leeway` micrometres away.
 fn farthest_stray(skipped: [Point], from: Place, to: Place, leeway: Int) -> Size? {
   claim if leeway >= 400 and result is some(stray) {
-    stray < skipped.size and rules.is_long_enough(from, Place.nearest(skipped[stray]))
+    stray < skipped.size
+      and rules.are_apart(from, Place.nearest(skipped[stray]), rules.least_stitch)
   }
 
   at = try skipped.find_max_by(point => straying.gap_squared(point, from.point(), to.point()))
@@ -118,7 +126,7 @@ fn farthest_stray(skipped: [Point], from: Place, to: Place, leeway: Int) -> Size
 // So a point that's kept for straying never makes a stitch that breaks the thread.
 proof fn rounding_leaves_room(from: Place, point: Point) {
   claim if from.point().distance_squared(point) > 400 * 400 {
-    rules.is_long_enough(from, Place.nearest(point))
+    rules.are_apart(from, Place.nearest(point), rules.least_stitch)
   }
 
   to = Place.nearest(point)
@@ -131,7 +139,9 @@ proof fn rounding_leaves_room(from: Place, point: Point) {
 // One split is enough, since a stitch is at most 12 mm before rounding and leaving places out.
 pub fn split_long_stitches(places: [Place]) -> List<Place> {
   claim rules.are_among(result, places)
-  claim if rules.has_no_short_stitch(places) { rules.has_no_short_stitch(result) }
+  claim if rules.are_spaced(places, rules.least_stitch) {
+    rules.are_spaced(result, rules.least_stitch)
+  }
 
   var split = List<Place>()
   for at, place in places {
@@ -152,7 +162,9 @@ pub fn lock_ends(places: [Place]) -> List<Place> {
   require places.size >= 2
   claim result.size == places.size + 8 and result[4..result.size - 4] == places
   claim rules.are_among(result, places)
-  claim if rules.has_no_short_stitch(places) { rules.has_no_short_stitch(result) }
+  claim if rules.are_spaced(places, rules.least_stitch) {
+    rules.are_spaced(result, rules.least_stitch)
+  }
 
   (first, last) = (places[0], places[places.size - 1])
   (after_first, before_last) =
@@ -163,7 +175,9 @@ pub fn lock_ends(places: [Place]) -> List<Place> {
 // Where a lock turns back, on the stitch between an end of the shape and its neighbor.
 fn turn_of_lock(end: Place, neighbor: Place) -> Place {
   claim rules.is_between(result, end, neighbor)
-  claim if rules.is_long_enough(end, neighbor) { rules.is_long_enough(end, result) }
+  claim if rules.are_apart(end, neighbor, rules.least_stitch) {
+    rules.are_apart(end, result, rules.least_stitch)
+  }
 
   length_squared = end.distance_squared(neighbor)
   if length_squared <= lock_length * lock_length { return neighbor }

@@ -90,7 +90,7 @@ fn rows_of(path: [Point]) -> List<made_up.Row> {
   path.map(to => made_up.Row { action: "sew", line: (to, to), outline: 0, run: 0 })
 }
 
-test "a jagged shape never strays, and keeps just the ticket's places unless those would" {
+test "a jagged shape never strays, and leaves out every crowded place unless it then would" {
   set_time_limit(120s)
   var rng = random.new(5), plain_count = 0, closer_count = 0
   for _ in 0..20_000 {

@@ -1,7 +1,7 @@
 // Turns the stitch list into the steps that a machine's needle takes in its hoop.
 import ./geometry { Point }
 import ./hoop { Bounds, HoopSize, Millimetres }
-import ./machine_rules as rules
+import ./machine_rules as rules { lock_stitches }
 import ./place { Place, max_reach }
 import ./shape { ShortestStitch }
 import ./strokes { Stroke }
@@ -32,11 +32,13 @@ spec fn breaks_no_thread(steps: [Step]) -> Bool {
 }
 
 // Every step moves at least `shortest`, but for the jumps, the stitch that sinks the needle and the
-// four stitches of each lock.
+// stitches of each lock.
 pub spec fn are_spaced_between_locks(steps: [Step], shortest: Int) -> Bool {
-  every at in 5..steps.size - 4 {
+  // A shape opens with the stitch that sinks the needle and a lock, and closes with another lock.
+  (opening, closing) = (1 + lock_stitches, lock_stitches)
+  every at in opening..steps.size - closing {
     rules.are_apart(steps[at - 1].to, steps[at].to, shortest)
-      or any near in at - 5..=at + 4 { steps[near].is_jump }
+      or any near in at - opening..=at + closing { steps[near].is_jump }
   }
 }
 
@@ -111,9 +113,9 @@ spec fn adds_shape(before: [Step], after: [Step], places: [Place]) -> Bool {
 
 proof fn only_locks_are_added(before: [Step], after: [Step], places: [Place], shortest: Int) {
   require adds_shape(before, after, places)
-  require places.size >= 8
+  require places.size >= 2 * lock_stitches
   claim if are_spaced_between_locks(before, shortest)
-      and rules.are_spaced(places[4..places.size - 4], shortest) {
+      and rules.are_spaced(places[lock_stitches..places.size - lock_stitches], shortest) {
     are_spaced_between_locks(after, shortest)
   }
 

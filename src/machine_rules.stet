@@ -3,9 +3,9 @@
 import ./hoop { HoopSize }
 import ./place { Place }
 
-// No stitch that moves may be under 0.3 mm, whatever the setting. The code doesn't use this
-// constant, so a slip in its own can't change the claims too.
-pub const least_stitch = 3
+// The code doesn't use these, so a slip in its own numbers can't change the claims too.
+pub const least_stitch = 3   // No stitch that moves is under this, whatever the setting.
+pub const lock_stitches = 4  // A lock goes out and back, twice.
 
 // It's in the box that has these two opposite corners.
 pub spec fn is_between(place: Place, a: Place, b: Place) -> Bool {

@@ -1,6 +1,6 @@
 // Turns one shape of the stitch list into stitches that a machine can sew.
 import ./geometry { Point }
-import ./machine_rules as rules
+import ./machine_rules as rules { lock_stitches }
 import ./place { Place, max_reach }
 import ./straying
 
@@ -15,6 +15,9 @@ const lock_length = 10
 
 // Rounding a stitch's middle and a lock's turn moves the thread by less than this many micrometres.
 const room_for_rounding = 100
+
+// How far a stitch may pass from a point that it skips, if it's still to be rounded like that.
+const least_leeway = straying.limit - room_for_rounding
 
 // Leaves out the crowded places, unless the machine would then stray from the stitch list.
 pub fn keep_places(points: [Point], shortest: ShortestStitch) -> List<Place> {
@@ -100,16 +103,30 @@ fn next_to_keep(points: [Point], start: Size, shortest: ShortestStitch) -> Size?
       and rules.are_apart(from, Place.nearest(later[end]), rules.least_stitch)
 
     to = Place.nearest(later[end])
-    may_be_last = to.point().distance(points[points.size - 1]) <= F64(straying.limit)
-    is_rounded_again = start == 0 or may_be_last or from.reach_to(to) > max_reach
-    leeway = if is_rounded_again { straying.limit - room_for_rounding } else { straying.limit }
+    leeway = if is_rounded_again(points, start, to) { least_leeway } else { straying.limit }
     end = farthest_stray(later[..end], from, to, leeway) else return start + 1 + end
   }
 }
 
+// Whether the stitch from the point at `start` to `to` may later get a place partway along it.
+// That place is rounded to the machine's grid, which pulls the thread off the stitch's line.
+fn is_rounded_again(points: [Point], start: Size, to: Place) -> Bool {
+  // The opening lock turns on the first stitch.
+  is_first = start == 0
+
+  // The closing lock turns on the last. Which that is isn't known yet, but a shape can only stop
+  // within the limit of its last point.
+  may_be_last = to.point().distance(points[points.size - 1]) <= F64(straying.limit)
+
+  // A stitch that's too long for the machine is split at its middle.
+  is_split = Place.nearest(points[start]).reach_to(to) > max_reach
+
+  is_first or may_be_last or is_split
+}
+
 // The skipped point that's farthest from the stitch, if it's more than `leeway` micrometres away.
 fn farthest_stray(skipped: [Point], from: Place, to: Place, leeway: Int) -> Size? {
-  claim if leeway >= 400 and result is some(stray) {
+  claim if leeway >= least_leeway and result is some(stray) {
     stray < skipped.size
       and rules.are_apart(from, Place.nearest(skipped[stray]), rules.least_stitch)
   }
@@ -123,9 +140,10 @@ fn farthest_stray(skipped: [Point], from: Place, to: Place, leeway: Int) -> Size
   }
 }
 
-// So a point that's kept for straying never makes a stitch that breaks the thread.
+// A point that's kept for straying is over the least leeway from the stitch's start. That's still
+// 0.3 mm once the point is rounded, so its stitch never breaks the thread.
 proof fn rounding_leaves_room(from: Place, point: Point) {
-  claim if from.point().distance_squared(point) > 400 * 400 {
+  claim if from.point().distance_squared(point) > least_leeway * least_leeway {
     rules.are_apart(from, Place.nearest(point), rules.least_stitch)
   }
 
@@ -160,7 +178,8 @@ pub fn split_long_stitches(places: [Place]) -> List<Place> {
 // Sews back and forth twice at each end, so that the cut thread can't unravel.
 pub fn lock_ends(places: [Place]) -> List<Place> {
   require places.size >= 2
-  claim result.size == places.size + 8 and result[4..result.size - 4] == places
+  claim result.size == places.size + 2 * lock_stitches
+    and result[lock_stitches..result.size - lock_stitches] == places
   claim rules.are_among(result, places)
   claim if rules.are_spaced(places, rules.least_stitch) {
     rules.are_spaced(result, rules.least_stitch)

@@ -50,26 +50,18 @@ fn Planner.plan(edit self, shape: [Int]) {
   odd = shape.filter(node => @is_odd[node])
   if odd.size <= 2 { return }
 
+  costs = @close_the_run(odd)
+  ends = @open_the_run(likely_ends(odd, costs))
+  @move_the_ends(ends)
+}
+
+// Makes every node even. Returns the thread that each odd one first added, by node.
+fn Planner.close_the_run(edit self, odd: [Int]) -> Map<Int, Int> {
   var costs = Map<Int, Int>()
   for node in odd { costs[node] = @pair_up(node) }
 
   @flip_loops()
-
-  // An end is likely to save the most at the nodes that cost the most to pair up.
-  var ends = @open_the_run(odd.sorted_by(node => -costs[node]).first_items(max_starts).sorted())
-
-  // In a shape with no loops, one move of each end finds the longest trail, which is best.
-  for _ in 0..max_end_moves {
-    @flip_loops()
-    before = ends
-    for edit end in ends {
-      trail = trails.find_far(@map, @savings, end) else continue
-      @flip(trail.stretches)
-      end = trail.end
-    }
-
-    if ends == before { return }
-  }
+  costs
 }
 
 // If the node is odd, makes it and the nearest other one even. Returns the thread that this added.
@@ -81,6 +73,14 @@ fn Planner.pair_up(edit self, node: Size) -> Int {
   trail.sum(index => @savings[index])
 }
 
+// An end is likely to save the most at the nodes that cost the most to pair up.
+fn likely_ends(odd: [Int], costs: Map<Int, Int>) -> List<Int> {
+  costliest = odd.sorted_by(node => -costs[node])
+
+  // Cost only chooses which to try. They go back in the order drawn, since the first wins a tie.
+  costliest.first_items(max_starts).sorted()
+}
+
 // Flips the best trail from any of these starts, in a run that's closed so far. Returns its ends.
 fn Planner.open_the_run(edit self, starts: [Int]) -> [Size; 2] {
   best = starts
@@ -90,6 +90,23 @@ fn Planner.open_the_run(edit self, starts: [Int]) -> [Size; 2] {
 
   @flip(best.stretches)
   [best.start, best.end]
+}
+
+// Moves each end in turn, while that saves thread. In a shape with no loops, one move of each finds
+// the longest trail, which is best.
+fn Planner.move_the_ends(edit self, first_ends: [Size; 2]) {
+  var ends = first_ends
+  for _ in 0..max_end_moves {
+    @flip_loops()
+    before = ends
+    for edit end in ends {
+      trail = trails.find_far(@map, @savings, end) else continue
+      @flip(trail.stretches)
+      end = trail.end
+    }
+
+    if ends == before { return }
+  }
 }
 
 fn Planner.flip(edit self, trail: [Size]) {

@@ -4,142 +4,198 @@
 // node twice.
 import ./junctions { Junctions }
 
-// Returns the stretches of a loop that saves something. Such a loop has a start from which it's
-// ahead all the way round, so a trail is dropped as soon as it falls behind.
+// Returns the stretches of a loop that saves something, if one is found before the effort runs out.
 pub fn find_loop(map: Junctions, savings: [Int], start: Size, effort: Int) -> List<Size>? {
-  var search = Search(start, effort)
-  while search.next() is some(at) {
-    for index in map.network.out_edges(search.steps[at].node) {
-      step = search.step_from(at, index, map, savings) else continue
-      if step.saving <= 0 { continue }
-      earlier = search.add_or_meet(step, savings[index] > 0) else continue
-      if step.saving > search.steps[earlier].saving { return search.between(earlier, at) + [index] }
-    }
-  }
-
-  none
+  var guide = LoopGuide { nearby: NearbyGuide { effort_left: effort } }
+  _ = explore(map, savings, start, edit guide)
+  guide.found
 }
 
 pub data OpenTrail { stretches: List<Size>, start: Size, end: Size, saving: Int }
 
 // Returns the trail from `start` that saves the most, if one is found before the effort runs out.
 pub fn find_open(map: Junctions, savings: [Int], start: Size, effort: Int) -> OpenTrail? {
-  var search = Search(start, effort)
-  while search.next() is some(at) {
-    for index in map.network.out_edges(search.steps[at].node) {
-      step = search.step_from(at, index, map, savings) else continue
-      _ = search.add_or_meet(step, savings[index] > 0)
-    }
-  }
-
-  search.best_trail()
+  var guide = NearbyGuide { effort_left: effort }
+  best_of(explore(map, savings, start, edit guide))
 }
 
 // Like `find_open`, but it reaches every node of the shape, however large or crowded that is. It
 // goes on from each just once, so it needs no limit on its effort, but may miss a better way there.
 pub fn find_far(map: Junctions, savings: [Int], start: Size) -> OpenTrail? {
-  var search = Search(start, Int.max_value()), to_beat = Map.of_pairs([(start, 0)])
-  while search.next() is some(at) {
-    last = search.steps[at]
-    if last.saving < to_beat[last.node] { continue }
-    to_beat[last.node] = Int.max_value()  // No other trail may come here now.
+  var guide = FarGuide {}
+  best_of(explore(map, savings, start, edit guide))
+}
 
-    for index in map.network.out_edges(last.node) {
-      step = search.step_from(at, index, map, savings) else continue
-      edit rival = to_beat.get_or_insert(step.node, Int.min_value())
-      if step.saving <= rival { continue }
+// A trail ends at `node`, and `saving` is its total. Unless it's only the start, it's one stretch
+// longer than another, which is at the index `previous` among those that the search has kept.
+data Trail { node: Size, saving: Int, came_by: Arrival? }
+data Arrival { stretch: Size, previous: Size }
 
-      rival = step.saving
-      search.add(step)
+// What one search does differently from another.
+trait Guide {
+  // Whether to go on from this trail, along each of the stretches that meet at its end.
+  goes_on_from(edit self, trail: Trail, stretch_count: Size) -> Answer
+
+  // Whether to keep a new trail. `has_just_saved` says whether its last stretch saved something.
+  keeps_trail(edit self, trail: Trail, has_just_saved: Bool, kept: [Trail]) -> Answer
+}
+
+type Answer = yes | no | stop_searching
+
+// Returns the trails that the guide kept, in the order found. The first is only the start.
+fn explore<G: Guide>(map: Junctions, savings: [Int], start: Size, edit guide: G) -> List<Trail> {
+  var kept: List<Trail> = [Trail { node: start, saving: 0, came_by: none }]
+  var waiting = Heap<(Int, Size)>()  // the trails still to go on from, by saving and index
+  waiting.push((0, 0), goes_first)
+  while waiting.pop(goes_first) is some((_, at)) {
+    last = kept[at]
+    ways_on = map.network.out_edges(last.node)
+    match guide.goes_on_from(last, ways_on.size) {
+      :yes => {}
+      :no => continue
+      :stop_searching => return kept
+    }
+
+    for index in ways_on {
+      if last.came_by?.stretch == index { continue }
+      trail = Trail {
+        node: map.stretches[index].other_end(last.node),
+        saving: last.saving + savings[index],
+        came_by: Arrival { stretch: index, previous: at },
+      }
+
+      match guide.keeps_trail(trail, savings[index] > 0, kept) {
+        :yes => {
+          waiting.push((trail.saving, kept.size), goes_first)
+          kept.push(trail)
+        }
+        :no => {}
+        :stop_searching => return kept
+      }
     }
   }
 
-  search.best_trail()
-}
-
-// The last step of a trail. `saving` is the whole trail's.
-data Step { node: Size, saving: Int, came_by: Arrival? }
-data Arrival { stretch: Size, previous: Size }
-
-type Search {
-  steps: List<Step>,
-  waiting: Heap<(Int, Size)> = Heap(),  // the steps still to go on from, by saving and index
-  effort_left: Int,
-
-  // A trail can't turn straight back, so the best one to a node may block the best way on from it.
-  // So each node keeps two: one whose last stretch saved something, and one whose last didn't.
-  best: Map<(Size, Bool), Int> = Map(),
-}
-
-fn Search.new(start: Size, effort: Int) -> Search {
-  var search = Search { steps: [], effort_left: effort }
-  search.add(Step { node: start, saving: 0, came_by: none })
-  search
-}
-
-fn Search.add(edit self, step: Step) {
-  @waiting.push((step.saving, @steps.size), goes_first)
-  @steps.push(step)
+  kept
 }
 
 // Of trails that save the same, the one that was found first goes first.
 fn goes_first(a: (Int, Size), b: (Int, Size)) -> Bool { a.0 > b.0 or (a.0 == b.0 and a.1 < b.1) }
 
-// The next step to go on from.
-fn Search.next(edit self) -> Size? {
-  if @effort_left <= 0 { return none }
-  (_, at) = try @waiting.pop(goes_first)
-  at
-}
-
-fn Search.step_from(edit self, at: Size, index: Size, map: Junctions, savings: [Int]) -> Step? {
-  @effort_left -= 1
-  last = @steps[at]
-  if last.came_by?.stretch == index { return none }
-  Step {
-    node: map.stretches[index].other_end(last.node),
-    saving: last.saving + savings[index],
-    came_by: Arrival { stretch: index, previous: at },
-  }
-}
-
-// Keeps the step if it's the best so far. But if its trail has been at this node before, it returns
-// that earlier step.
-fn Search.add_or_meet(edit self, step: Step, has_just_saved: Bool) -> Size? {
-  if step.node == @steps[0].node { return 0 }
-
-  rival = @best.get((step.node, has_just_saved))
-  if rival is some(saving) and saving >= step.saving { return none }
-  if rival is not none or @best.has((step.node, not has_just_saved)) {
-    var arrival = step.came_by
-    while arrival?.previous is some(at) {
-      @effort_left -= 1
-      if @steps[at].node == step.node { return at }
-      arrival = @steps[at].came_by
-    }
-  }
-
-  @best[(step.node, has_just_saved)] = step.saving
-  @add(step)
-  none
-}
-
 // The trail that saves the most, if any saves something.
-fn Search.best_trail(self) -> OpenTrail? {
-  best = try @steps.find_max_by(step => step.saving)
-  (first, last) = (@steps[0], @steps[best])
-  if last.saving <= 0 { return none }
-  OpenTrail { stretches: @between(0, best), start: first.node, end: last.node, saving: last.saving }
+fn best_of(kept: [Trail]) -> OpenTrail? {
+  best = try kept.find_max_by(trail => trail.saving)
+  (start, end, saving) = (kept[0].node, kept[best].node, kept[best].saving)
+  if saving <= 0 { return none }
+  OpenTrail { stretches: between(kept, 0, best), start, end, saving }
 }
 
-// The stretches from one step of a trail to a later one.
-fn Search.between(self, first: Size, last: Size) -> List<Size> {
+// The stretches by which the trail at `first` grew into the one at `last`, latest first.
+fn between(kept: [Trail], first: Size, last: Size) -> List<Size> {
   var stretches = List<Size>(), at = last
   while at != first {
-    arrival = @steps[at].came_by else panic("the first step comes before the last")
+    arrival = kept[at].came_by else panic("the last trail grew from the first")
     stretches.push(arrival.stretch)
     at = arrival.previous
   }
 
   stretches
+}
+
+// Keeps the best trails to each node, until its effort runs out.
+type NearbyGuide {
+  effort_left: Int,  // each stretch that's tried or traced back takes one
+
+  // A trail can't turn straight back, so the best one to a node may block the best way on from it.
+  // So each node has two savings to beat, by whether the trail's last stretch saved something.
+  to_beat: Map<(Size, Bool), Int> = Map(),
+}
+
+NearbyGuide is Guide {
+  fn goes_on_from(edit self, _trail: Trail, stretch_count: Size) -> Answer {
+    if @effort_left <= 0 { return :stop_searching }
+    @effort_left -= stretch_count
+    :yes
+  }
+
+  fn keeps_trail(edit self, trail: Trail, has_just_saved: Bool, kept: [Trail]) -> Answer {
+    if @rank(trail, has_just_saved, kept) is :best_so_far { :yes } else { :no }
+  }
+}
+
+type Rank =
+  | best_so_far
+  | beaten
+  | came_back(Size)  // to the node where it was at this index
+
+// A trail that's the best so far becomes the one to beat.
+fn NearbyGuide.rank(edit self, trail: Trail, has_just_saved: Bool, kept: [Trail]) -> Rank {
+  if trail.node == kept[0].node { return :came_back(0) }
+
+  rival = @to_beat.get((trail.node, has_just_saved))
+  if rival is some(saving) and saving >= trail.saving { return :beaten }
+  if rival is not none or @to_beat.has((trail.node, not has_just_saved)) {
+    var arrival = trail.came_by
+    while arrival?.previous is some(at) {
+      @effort_left -= 1
+      if kept[at].node == trail.node { return :came_back(at) }
+      arrival = kept[at].came_by
+    }
+  }
+
+  @to_beat[(trail.node, has_just_saved)] = trail.saving
+  :best_so_far
+}
+
+// Stops at the first trail that comes back to a node with more saved than when it left.
+type LoopGuide { nearby: NearbyGuide, found: List<Size>? = none }
+
+LoopGuide is Guide {
+  fn goes_on_from(edit self, trail: Trail, stretch_count: Size) -> Answer {
+    @nearby.goes_on_from(trail, stretch_count)
+  }
+
+  fn keeps_trail(edit self, trail: Trail, has_just_saved: Bool, kept: [Trail]) -> Answer {
+    // A loop that saves has a start from which it's ahead all the way round.
+    if trail.saving <= 0 { return :no }
+
+    match @nearby.rank(trail, has_just_saved, kept) {
+      :best_so_far => :yes
+      :came_back(earlier) if trail.saving > kept[earlier].saving => {
+        // The next searches start from these stretches in this order, so it can change a route.
+        closing = trail.came_by else panic("only the start has no stretch")
+        @found = between(kept, earlier, closing.previous) + [closing.stretch]
+        :stop_searching
+      }
+      :came_back(_) | :beaten => :no
+    }
+  }
+}
+
+// Goes on from each node once, by the best trail that has reached it by then.
+type FarGuide { nodes: Map<Size, Progress> = Map() }
+
+type Progress =
+  | unreached
+  | reached(Int)  // by a trail with this saving, which is still waiting
+  | finished
+
+FarGuide is Guide {
+  fn goes_on_from(edit self, trail: Trail, _stretch_count: Size) -> Answer {
+    edit progress = @nodes.get_or_insert(trail.node, :unreached)
+    if progress is :finished { return :no }
+    progress = :finished
+    :yes
+  }
+
+  fn keeps_trail(edit self, trail: Trail, _has_just_saved: Bool, _kept: [Trail]) -> Answer {
+    edit progress = @nodes.get_or_insert(trail.node, :unreached)
+    match progress {
+      :finished => :no
+      :reached(saving) if saving >= trail.saving => :no
+      :reached(_) | :unreached => {
+        progress = :reached(trail.saving)
+        :yes
+      }
+    }
+  }
 }

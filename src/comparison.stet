@@ -129,7 +129,7 @@ fn row(title: Str, before: Str, after: Str) -> Text {
 }
 
 fn length_row(title: Str, before: Nanometres, after: Nanometres) -> Text {
-  row(title, millimetres(before), millimetres(after))
+  row(title, length_text(before), length_text(after))
 }
 
-fn millimetres(length: Nanometres) -> Text { "{(F64(length) / 1e6).to_fixed(1)} mm" }
+fn length_text(length: Nanometres) -> Text { "{(F64(length) / 1e6).to_fixed(1)} mm" }

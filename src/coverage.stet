@@ -18,7 +18,7 @@ pub fn broken_rule(moves: [Move], segments: [Segment]) -> Rule? {
   none
 }
 
-// The stretch of a segment that a move covers. `time` is the move's index.
+// The part of a segment that a move covers. `time` is the move's index.
 data Span { segment: Size, start: Int, end: Int, time: Size }
 
 spec fn Span.covers(self, segment: Int, place: Int) -> Bool {

@@ -51,8 +51,6 @@ fn Bounds.height(self) -> Int { @high.y - @low.y }
 
 pub fn Bounds.centre(self) -> Place { @low.halfway_to(@high) }
 
-pub type Millimetres = Decimal(1)
-
 pub fn Bounds.size_text(self) -> Text {
-  "{Millimetres.units(@width())} x {Millimetres.units(@height())} mm"
+  "{place.tenths_text(@width())} x {place.tenths_text(@height())} mm"
 }

@@ -1,6 +1,6 @@
 // The stitch graph as a map of paths between junctions. A route can only turn or end at a junction,
 // so a path is retraced whole or not at all, and searches needn't visit the stitches along it.
-import graph { Network, Search, Step }
+import graph { Network, Search }
 import ./stitch_graph { Edge, StitchGraph }
 
 // Staying on the lines is neater than crossing a gap, so a link has to save this much thread.
@@ -50,7 +50,7 @@ fn find_useful_edges(joined: StitchGraph) -> List<Bool> {
     reach = spares.map(edge => cost_of(joined.edges[edge], joined)).max() else continue
 
     // allow(slow-guard): The list that it checks has one item.
-    search.start([Step { to: node, cost: 0 }])
+    search.start([graph.Step { to: node, cost: 0 }])
     for _ in 0..way_round_effort {
       (_, cost) = search.next() else break
       if cost >= reach { break }

@@ -3,7 +3,7 @@ import random
 import ./geometry
 import ./machine { Record, Thread }
 import ./machine_model { Hole, Sewing }
-import ./made_up { Doodle, Hoop, Row }
+import ./made_up { Doodle, Patch, Row }
 import ./old_router { StitchLength }
 import ./routing { Output }
 import ./sketch
@@ -100,7 +100,7 @@ test "a machine sews a made-up design" (
   shortest: shape.ShortestStitch,
 ) {
   set_time_limit(120s)
-  made = Hoop {}.design(doodles) else return
+  made = Patch {}.design(doodles) else return
   try_machine_file(made.text, stitch_length, shortest)
 }
 
@@ -111,7 +111,7 @@ test "a machine sews designs up to the largest hoop, with the shortest stitches 
   for index in 0..12 {
     doodles = List.filled_by(2 + rng.below(6), _ => Doodle.random(edit rng))
     center = sketch.point(rng.below(18_000_000) - 9_000_000, rng.below(2000) - 1000)
-    made = Hoop { center, scale }.design(doodles) else continue
+    made = Patch { center, scale }.design(doodles) else continue
     try_machine_file(made.text, stitch_length, [4, 7, 10, 20][index % 4])
   }
 }

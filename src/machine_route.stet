@@ -1,6 +1,6 @@
 // Turns the stitch list into the steps that a machine's needle takes in its hoop.
 import ./geometry { Point }
-import ./hoop { Bounds, HoopSize, Millimetres }
+import ./hoop { Bounds, HoopSize }
 import ./machine_rules as rules { lock_stitches }
 import ./place { Place, max_reach }
 import ./shape { ShortestStitch }
@@ -149,5 +149,5 @@ pub fn MachineRoute.summary(self) -> Text {
   stitch_count = @steps.count(step => not step.is_jump)
   line = "Machine file: {@bounds.size_text()}, stitches {stitch_count}, left out {@left_out}\n"
   if @short_count == 0 { return line }
-  line + "Stitches under {Millimetres.units(@shortest)} mm: {@short_count}\n"
+  line + "Stitches under {place.tenths_text(@shortest)} mm: {@short_count}\n"
 }

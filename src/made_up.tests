@@ -6,15 +6,15 @@ import ./geometry { Point }
 import ./ruler
 import ./sketch { point }
 
-// Few places, so that outlines often cross, overlap and meet. `nudge` makes near misses.
-type Place = Int where 0 <= it <= 6
+// Few rows and columns, so that outlines often cross, overlap and meet. `nudge` makes near misses.
+type Slot = Int where 0 <= it <= 6
 type Nudge = Int where 0 <= it <= 400
-pub data Dot { column: Place, row: Place, nudge: Nudge }
+pub data Dot { column: Slot, row: Slot, nudge: Nudge }
 
 pub type Doodle =
   | line(Dot, Dot)
   | triangle(Dot, Dot, Dot)
-  | circle(Dot, Place)
+  | circle(Dot, Slot)
   | curve(Dot, Dot, Dot, Dot)
 
 pub fn Doodle.random(edit rng: random.Rng) -> Doodle {
@@ -32,25 +32,25 @@ pub fn Doodle.random(edit rng: random.Rng) -> Doodle {
   }
 }
 
-// Where the places are on the fabric. At a scale of 1 they're 2 mm apart, and doodles stay within
-// 12 mm of the center.
-pub data Hoop { center: Point = Point { x: 6000, y: 6000 }, scale: Size = 1 }
+// The patch of fabric that doodles are drawn on. At a scale of 1, its rows and columns are 2 mm
+// apart, and doodles stay within 12 mm of its center.
+pub data Patch { center: Point = Point { x: 6000, y: 6000 }, scale: Size = 1 }
 
-// A hoop of this scale that's often against an edge of the fabric.
-pub fn Hoop.random(edit rng: random.Rng, scale: Size) -> Hoop {
+// A patch of this scale that's often against an edge of the fabric.
+pub fn Patch.random(edit rng: random.Rng, scale: Size) -> Patch {
   edge = geometry.max_coordinate - 12_000 * scale
   center = List.filled_by(2, _ => [-edge, 0, edge, rng.below(2 * edge) - edge][rng.below(4)])
-  Hoop { center: point(center[0], center[1]), scale }
+  Patch { center: point(center[0], center[1]), scale }
 }
 
-fn Hoop.point(self, dot: Dot) -> Point {
+fn Patch.point(self, dot: Dot) -> Point {
   point(
     @center.x + (dot.column - 3) * 2000 * @scale + dot.nudge,
     @center.y + (dot.row - 3) * 2000 * @scale + dot.nudge / 3,
   )
 }
 
-fn Hoop.words(self, dots: [Dot]) -> Text {
+fn Patch.words(self, dots: [Dot]) -> Text {
   dots.map(dot => "{F64(@point(dot).x) / 1000.0},{F64(@point(dot).y) / 1000.0}").join(" ")
 }
 
@@ -62,7 +62,7 @@ pub data Design { text: Text, figures: List<Figure> }
 
 // Leaves out the doodles that go nowhere, and returns none if they all do. Those would be refused,
 // which main.tests covers.
-pub fn Hoop.design(self, doodles: [Doodle]) -> Design? {
+pub fn Patch.design(self, doodles: [Doodle]) -> Design? {
   figures = doodles.map(doodle => @draw(doodle)).filter(figure => figure.is_visible())
   if figures.is_empty() { return none }
   Design { text: figures.map(figure => figure.text).join("\n"), figures }
@@ -70,7 +70,7 @@ pub fn Hoop.design(self, doodles: [Doodle]) -> Design? {
 
 fn Figure.is_visible(self) -> Bool { @pen.any(place => ruler.distance(place, @pen[0]) > 60.0) }
 
-fn Hoop.draw(self, doodle: Doodle) -> Figure {
+fn Patch.draw(self, doodle: Doodle) -> Figure {
   detail = (@scale - 1).isqrt() + 1
   (straight, bent) = (20 * detail, 60 * detail)
   match doodle {
@@ -96,7 +96,7 @@ fn Hoop.draw(self, doodle: Doodle) -> Figure {
 }
 
 // A Bézier curve of any degree, so two dots give a straight line.
-fn Hoop.bezier(self, dots: [Dot], steps: Size) -> List<Point> {
+fn Patch.bezier(self, dots: [Dot], steps: Size) -> List<Point> {
   (xs, ys) = (dots.map(dot => F64(@point(dot).x)), dots.map(dot => F64(@point(dot).y)))
   List.filled_by(steps + 1, step => {
     t = F64(step) / F64(steps)

@@ -2,8 +2,8 @@
 import ./geometry { Point }
 
 pub type Kind =
-  | sew(Size)         // along a stretch of this segment for the first time
-  | retrace(Size)     // along a stretch of this segment again
+  | sew(Size)         // along part of this segment for the first time
+  | retrace(Size)     // along part of this segment again
   | link(Size, Size)  // across the gap from the first of these segments to the second
   | jump              // with no stitch, leaving a thread to cut
 

@@ -5,6 +5,11 @@ import ./machine_rules as rules
 pub type Tenths = Int where -100_000 <= it <= 100_000
 pub data Place { x: Tenths, y: Tenths }
 
+// A length on this grid, in millimetres to one decimal.
+pub fn tenths_text(tenths: Int) -> Text { OneDecimal.units(tenths).text() }
+
+type OneDecimal = Decimal(1)
+
 // The furthest that a stitch or a jump can go in x or in y.
 pub const max_reach = 121
 

@@ -4,7 +4,7 @@
 // To *flip* a trail is to give an extra pass to each of its stretches that has none, and to take it
 // from the others. Flipping a loop leaves every node as even as it was, and flipping a trail from
 // one of the run's ends moves that end. So a greedy first choice can be shortened by flips.
-import graph { Search, Step }
+import graph { Search }
 import ./junctions { Junctions }
 import ./stitch_graph { StitchGraph }
 import ./trails
@@ -130,7 +130,7 @@ fn Planner.flip_loops(edit self) {
 
 fn Planner.trail_to_nearest_odd(edit self, from: Size) -> List<Size> {
   // allow(slow-guard): The list that it checks has one item.
-  @search.start([Step { to: from, cost: 0 }])
+  @search.start([graph.Step { to: from, cost: 0 }])
   loop {
     (node, _) = @search.next() else panic("a shape has an even number of odd nodes")
     if node != from and @is_odd[node] {
@@ -142,7 +142,7 @@ fn Planner.trail_to_nearest_odd(edit self, from: Size) -> List<Size> {
       // A step's cost can't pass 4 km. Understating a longer one only affects this first guess.
       stretch = @map.stretches[index]
       cost = u32(min(stretch.cost, Int(u32.max_value())))
-      _ = @search.relax(Step { to: stretch.other_end(node), cost, edge: index })
+      _ = @search.relax(graph.Step { to: stretch.other_end(node), cost, edge: index })
     }
   }
 }

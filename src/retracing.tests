@@ -156,10 +156,10 @@ test "two tails are sewn once, however many short threads are drawn before them"
     == F64(fringe + 4)
 }
 
-type Place = Int where 0 <= it <= 9
+type Slot = Int where 0 <= it <= 9
 
 test "no edge is sewn three times, and a shape is left with at most two odd nodes" (
-  ends: [(Place, Place, Place, Place)],
+  ends: [(Slot, Slot, Slot, Slot)],
 ) {
   outlines = ends.map(((a, b, c, d)) => lines([(a * 700, b * 700), (c * 700 + 1, d * 700)]))
   joined = graph_of(sampling.sample(outlines, 2500))

@@ -78,9 +78,9 @@ test "the checks accept just the short walks that a tally of passes accepts" {
 }
 
 // A few micrometres apart, rounding matters most. A few hundred apart, the tolerance does.
-type Place = Int where -6 <= it <= 6
+type Slot = Int where -6 <= it <= 6
 
-test "the proposed route always passes the checks" (ends: [(Place, Place, Place, Place)]) {
+test "the proposed route always passes the checks" (ends: [(Slot, Slot, Slot, Slot)]) {
   scale = each(1, 7, 150, 1001)
   var segments = List<Segment>()
   for index, (a, b, c, d) in ends {

@@ -1,6 +1,6 @@
 import random
 import ./failure { Failure }
-import ./made_up { Doodle, Hoop }
+import ./made_up { Doodle, Patch }
 import ./old_router { OldRouter }
 import ./ruler
 import ./sketch
@@ -64,8 +64,8 @@ test "an old route that sews an outline which wasn't drawn is refused" {
 }
 
 // Routes the doodles, and judges the stitch list that comes out by each of the spec's rules.
-fn try_design(doodles: [Doodle], stitch_length: StitchLength, hoop: Hoop = Hoop {}) {
-  made = hoop.design(doodles) else return
+fn try_design(doodles: [Doodle], stitch_length: StitchLength, patch: Patch = Patch {}) {
+  made = patch.design(doodles) else return
   (figures, drawing) = (made.figures, design.parse(made.text))
   rows = made_up.read_rows(route_design(drawing, stitch_length).stitch_list)
   expect made_up.is_every_line_sewn(figures, rows)
@@ -130,6 +130,6 @@ test "designs of every size keep every rule, anywhere on the fabric" {
   var rng = random.new(scale)
   for index in 0..count {
     doodles = List.filled_by(2 + rng.below(6), _ => Doodle.random(edit rng))
-    try_design(doodles, stitch_lengths[index % 3], Hoop.random(edit rng, scale))
+    try_design(doodles, stitch_lengths[index % 3], Patch.random(edit rng, scale))
   }
 }

@@ -168,11 +168,11 @@ test "any one point that's moved by 0.002 mm, lost or out of turn is caught" {
 }
 
 // Few values make loops, cusps and curves that double back common.
-type Step = Int where -3 <= it <= 3
+type Shift = Int where -3 <= it <= 3
 type Scale = Int where 1 <= it <= 30_000
 
 test "the real sampler's points pass" (
-  steps: [(Step, Step); 7],
+  steps: [(Shift, Shift); 7],
   scale: Scale,
   stitch_length: StitchLength,
 ) {

@@ -41,7 +41,7 @@ pub fn stays_near(path: [Point], other: [Point]) -> Bool {
 
   for at in 1..path.size {
     (from, to) = (path[at - 1], path[at])
-    var near = List<Stretch>()
+    var near = List<Portion>()
     for_each_cell(from, to, 0, cell => {
       residents = grid.get(cell) else return
       near.append(residents.filter_map(end => near_stitch(from, to, other[end - 1], other[end])))
@@ -64,18 +64,18 @@ fn for_each_cell(a: Point, b: Point, margin: Int, visit: fn((Int, Int))) {
 fn cell_of(coordinate: Int) -> Int { coordinate.floor_div(cell_size) }
 
 // Part of a stitch, which runs from 0 at its start to 1 at its end.
-data Stretch { start: F64, end: F64 }
+data Portion { start: F64, end: F64 }
 
-fn Stretch.between(start: F64, end: F64) -> Stretch? {
-  if start <= end { Stretch { start, end } } else { none }
+fn Portion.between(start: F64, end: F64) -> Portion? {
+  if start <= end { Portion { start, end } } else { none }
 }
 
-fn cover_the_stitch(take stretches: List<Stretch>) -> Bool {
-  stretches.sort_by(stretch => stretch.start)
+fn cover_the_stitch(take portions: List<Portion>) -> Bool {
+  portions.sort_by(portion => portion.start)
   var reached = 0.0
-  for stretch in stretches {
-    if stretch.start > reached { return false }
-    reached = max(reached, stretch.end)
+  for portion in portions {
+    if portion.start > reached { return false }
+    reached = max(reached, portion.end)
   }
 
   reached >= 1.0
@@ -83,24 +83,24 @@ fn cover_the_stitch(take stretches: List<Stretch>) -> Bool {
 
 // The part of the stitch from `from` to `to` that's within the limit of the one from `a` to `b`.
 // That area is a disc round each end and the strip between them. It's convex, so there's one part.
-fn near_stitch(from: Point, to: Point, a: Point, b: Point) -> Stretch? {
+fn near_stitch(from: Point, to: Point, a: Point, b: Point) -> Portion? {
   (start, step) = (from.vector() - a.vector(), to.vector() - from.vector())
   span = b.vector() - a.vector()
   near_an_end = joined(in_disc(start, step, radius), in_disc(start - span, step, radius))
   joined(near_an_end, in_strip(start, step, span))
 }
 
-fn joined(first: Stretch?, second: Stretch?) -> Stretch? {
+fn joined(first: Portion?, second: Portion?) -> Portion? {
   a = first else return second
   b = second else return first
-  Stretch { start: min(a.start, b.start), end: max(a.end, b.end) }
+  Portion { start: min(a.start, b.start), end: max(a.end, b.end) }
 }
 
 // The part of a stitch that's within `reach` of the origin.
-fn in_disc(start: Vec2<F64>, step: Vec2<F64>, reach: F64) -> Stretch? {
+fn in_disc(start: Vec2<F64>, step: Vec2<F64>, reach: F64) -> Portion? {
   step_squared = step.length_squared()
   if step_squared == 0.0 {
-    return if start.length() <= reach { Stretch { start: 0.0, end: 1.0 } } else { none }
+    return if start.length() <= reach { Portion { start: 0.0, end: 1.0 } } else { none }
   }
 
   nearest = -start.dot(step) / step_squared
@@ -108,14 +108,14 @@ fn in_disc(start: Vec2<F64>, step: Vec2<F64>, reach: F64) -> Stretch? {
   if room < 0.0 { return none }
 
   half = (room / step_squared).sqrt()
-  Stretch.between(max(nearest - half, 0.0), min(nearest + half, 1.0))
+  Portion.between(max(nearest - half, 0.0), min(nearest + half, 1.0))
 }
 
 // The part of a stitch that's beside the line from the origin to `span`, and within the limit of
 // it.
-fn in_strip(start: Vec2<F64>, step: Vec2<F64>, span: Vec2<F64>) -> Stretch? {
+fn in_strip(start: Vec2<F64>, step: Vec2<F64>, span: Vec2<F64>) -> Portion? {
   (ahead, half) = (try span.normalize(), span.length() / 2.0)
   along = try in_disc(vec2(ahead.dot(start) - half, 0.0), vec2(ahead.dot(step), 0.0), half)
   across = try in_disc(vec2(ahead.cross(start), 0.0), vec2(ahead.cross(step), 0.0), radius)
-  Stretch.between(max(along.start, across.start), min(along.end, across.end))
+  Portion.between(max(along.start, across.start), min(along.end, across.end))
 }

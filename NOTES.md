@@ -77,6 +77,6 @@ Rules 1, 2 and 4 are about the stitch list, and the machine file is held to it b
   leads out of the output folder can't be written (exit 3).
 - FILE is refused (exit 2) if it would break rule 10, or is an ordinary file that can't be read, since
   that might hold anything. It's checked before the design is read, once the output folder is made, and
-  just before it's saved. A late refusal leaves what's been done: `out/../design.txt` leaves a new `out`
-  empty, and on a disk that ignores case, a first run with `out/STITCHES.CSV` leaves the other three
-  files.
+  just before it's saved. A refusal writes nothing, but a late one leaves what's been done:
+  `out/../design.txt` leaves a new `out` empty, and on a disk that ignores case, a first run with
+  `out/STITCHES.CSV` leaves the other three files.
